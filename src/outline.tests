@@ -1,0 +1,57 @@
+import ./problems { Refusal }
+
+fn moves(outline: Str) -> List<Text> {
+  parse(outline).map(entry => "{addresses.text(entry.from)} {addresses.text(entry.to)}")
+}
+
+test "pages go in the folder that they're listed below" {
+  outline = """
+    # The new layout
+    old/home.md -> index.md
+    guide/
+      ./setup/install.md
+
+      advanced/tuning/
+          my notes.md
+      faq.md
+    empty/
+    api/
+    \tauth.md
+    """
+  expect moves(outline) == [
+    "old/home.md index.md",
+    "setup/install.md guide/install.md",
+    "my notes.md guide/advanced/tuning/my notes.md",
+    "faq.md guide/faq.md",
+    "auth.md api/auth.md",
+  ]
+}
+
+test "an outline may be empty, or come from Windows" {
+  expect moves("").is_empty()
+  expect moves("\u{feff}a/\r\n  b.md\r\n") == ["b.md a/b.md"]
+}
+
+test "every mistake is reported with its line" {
+  outline = "a.md\n  b.md\nguide\n../\n    c.md -> x/c.md\n  d.md\n.git/\ne.md -> e.txt"
+  expect parse(outline) fails Refusal {
+    problems: [
+      "outline line 2: it's indented, but the line above isn't a folder, which ends with /",
+      "outline line 3: guide is neither a Markdown page nor a folder, which ends with /",
+      "outline line 4: \"..\" can't be the name of a folder or a page",
+      "outline line 5: the new name x/c.md has a / in it",
+      "outline line 6: the indent matches no line above",
+      "outline line 7: \".git\" can't be the name of a folder or a page",
+      "outline line 8: e.txt is neither a Markdown page nor a folder, which ends with /",
+    ],
+  }
+}
+
+test "a name that no disk could hold is refused" {
+  expect parse("{"x".repeat(255)}/").is_empty()
+  expect parse("{"x".repeat(256)}/") fails Refusal { .. }
+}
+
+test "any text is read or refused" (outline: Text) {
+  _ = parse(outline) catch _ { [] }
+}

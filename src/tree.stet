@@ -1,0 +1,41 @@
+// What's in the documentation folder, by name.
+import unicode
+import ./addresses { Address }
+
+pub const page_extensions: List<Text> = ["md", "markdown"]
+const picture_extensions: List<Text> = [
+  "apng", "avif", "bmp", "gif", "ico", "jpeg", "jpg", "png", "svg", "tif", "tiff", "webp",
+]
+
+// An opaque entry isn't looked into, and never moves. It's a symbolic link, a special file or a
+// folder that's skipped.
+pub type Kind = page | picture | other_file | folder | opaque
+
+pub data Tree { entries: Map<Address, Kind> = Map() }
+
+pub fn is_skipped(name: Str) -> Bool { name is ".git" | "node_modules" }
+
+pub fn extension_of(name: Str) -> Text {
+  (_, some(extension)) = name.cut_last('.') else return ""
+  extension.lower_ascii()
+}
+
+pub fn kind_of_file(name: Str) -> Kind {
+  extension = extension_of(name)
+  if page_extensions.has(extension) { return :page }
+  if picture_extensions.has(extension) { :picture } else { :other_file }
+}
+
+// Addresses with the same key name the same file on a Mac or on Windows.
+pub fn loose_key(address: [Text]) -> Text {
+  path = addresses.text(address)
+  if path.is_ascii() { path.lower_ascii() } else { unicode.nfc(unicode.fold_simple(path)) }
+}
+
+// Adds an entry, and the folders above it.
+pub fn Tree.add(edit self, address: Address, kind: Kind) {
+  for depth in 1..address.size { @entries[copy address[..depth]] = :folder }
+  @entries[address] = kind
+}
+
+pub fn Tree.is_page(self, address: [Text]) -> Bool { @entries.get(address) is some(:page) }
