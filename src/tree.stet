@@ -3,6 +3,7 @@ import unicode
 import ./addresses { Address }
 
 pub const page_extensions: List<Text> = ["md", "markdown"]
+
 const picture_extensions: List<Text> = [
   "apng", "avif", "bmp", "gif", "ico", "jpeg", "jpg", "png", "svg", "tif", "tiff", "webp",
 ]

@@ -1,0 +1,26 @@
+// Reads the documentation folder into memory.
+import io
+import ./addresses { Address }
+import ./tree { Tree }
+
+pub data Docs { tree: Tree = Tree {}, pages: Map<Address, List<u8>> = Map() }
+
+pub fn read(folder: io.Folder) -> Docs {
+  var docs = Docs {}
+  for entry in folder.walk(enter: path => not is_skipped(path)) {
+    address = addresses.parse(entry.name)
+    kind: tree.Kind = match entry.stat.kind {
+      _ if is_skipped(entry.name) => :opaque
+      :folder => :folder
+      :file => tree.kind_of_file(addresses.name_of(address))
+      else => :opaque
+    }
+
+    docs.tree.add(address, kind)
+    if kind is :page { docs.pages[address] = folder.read(entry.name) }
+  }
+
+  docs
+}
+
+fn is_skipped(path: Str) -> Bool { tree.is_skipped(addresses.name_of(addresses.parse(path))) }

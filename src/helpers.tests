@@ -1,0 +1,18 @@
+// Builds documentation in memory, for the tests of other modules.
+import ./addresses
+import ./docs { Docs }
+import ./tree { Tree }
+
+pub fn tree_of(paths: [Str]) -> Tree { docs_of(paths.map(path => (path, ""))).tree }
+
+pub fn docs_of(files: [(Str, Str)]) -> Docs {
+  var built = Docs {}
+  for (path, contents) in files {
+    address = addresses.parse(path)
+    kind = tree.kind_of_file(path)
+    built.tree.add(address, kind)
+    if kind is :page { built.pages[address] = copy contents.bytes }
+  }
+
+  built
+}

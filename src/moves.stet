@@ -1,0 +1,75 @@
+// Decides where the outline's pages go.
+import ./addresses { Address }
+import ./outline { Entry }
+import ./problems { refuse_if_any }
+import ./tree { Tree }
+
+// The new address of each file that moves, by its old one.
+pub type Moves = Map<Address, Address>
+
+pub fn address_after(moves: Moves, file: Address) -> Address { moves.get(file) else file }
+
+// Returns where each page that the outline lists belongs, even if it's there already.
+pub fn places_in_outline(entries: [Entry], before: Tree) -> Moves {
+  var places = Moves(), problems = List<Text>()
+  for entry in entries {
+    name = addresses.text(entry.from)
+    if not before.is_page(entry.from) {
+      problems.push("outline line {entry.line}: there's no page {name}")
+    } else if places.has(entry.from) {
+      problems.push("outline line {entry.line}: {name} is listed twice")
+    } else {
+      places[entry.from] = entry.to
+    }
+  }
+
+  refuse_if_any(problems)
+  places
+}
+
+// Refuses if a page would land on something else, even one whose name differs only by its case.
+pub fn of_pages(places: Moves, before: Tree) -> Moves {
+  var moves = copy places, problems = List<Text>()
+  moves.retain((from, to) => from != to)
+
+  var files = Map<Text, Address>(), folders = Set<Text>()
+  for address, kind in before.entries {
+    if kind is :folder {
+      folders.add(tree.loose_key(address))
+    } else if not moves.has(address) {
+      files[tree.loose_key(address)] = address
+    }
+  }
+
+  for _, to in moves {
+    for depth in 1..to.size { folders.add(tree.loose_key(to[..depth])) }
+  }
+
+  for from, to in moves {
+    key = tree.loose_key(to)
+    move = "{addresses.text(from)} can't move to {addresses.text(to)}"
+    if files.get(key) is some(other) {
+      problems.push("{move}: {addresses.text(other)} would be there too")
+    } else if folders.has(key) {
+      problems.push("{move}: that's a folder")
+    } else if blocker_above(to, before) is some(blocker) {
+      problems.push("{move}: {addresses.text(blocker)} isn't a plain folder")
+    }
+
+    files[key] = from
+  }
+
+  refuse_if_any(problems)
+  moves
+}
+
+// Finds a file or a link that's where one of this address's folders has to be.
+fn blocker_above(address: Address, before: Tree) -> Address? {
+  for depth in 1..address.size {
+    if before.entries.get(address[..depth]) is some(kind) and kind is not :folder {
+      return copy address[..depth]
+    }
+  }
+
+  none
+}
