@@ -1,0 +1,26 @@
+// A range of a page's bytes.
+pub data Span { start: Size, end: Size } where start <= end
+
+pub fn Span.of(self, text: [u8]) -> [u8] { text[@start..@end] }
+
+// This decides which escapes a link's target may have.
+pub type Syntax = markdown | html
+
+// A link's target, without the quotes or brackets around it.
+pub data Link { span: Span, syntax: Syntax }
+
+pub const blanks = ascii_set(" \t")
+pub const whitespace = ascii_set(" \t\r\n")
+pub const punctuation = ascii_set("!\"#$%&'()*+,-./:;<=>?@[\\]^_`\{|}~")
+
+// Says whether there's a Markdown escape here, such as `\[`.
+pub fn is_escape(text: [u8], at: Size) -> Bool {
+  text.get(at) is some('\\') and text.get(at + 1) is some(next) and punctuation.has(next)
+}
+
+// Returns where a run of this byte ends.
+pub fn run_end(text: [u8], at: Size, byte: u8) -> Size {
+  var end = at
+  while text.get(end) == byte { end += 1 }
+  end
+}
