@@ -24,3 +24,10 @@ pub fn run_end(text: [u8], at: Size, byte: u8) -> Size {
   while text.get(end) == byte { end += 1 }
   end
 }
+
+const scheme_bytes = ascii_set_where(c => c.is_letter() or c.is_digit() or c is '+' | '-' | '.')
+
+// Says whether a target begins as `https:` and `mailto:` do.
+pub fn has_scheme(target: [u8]) -> Bool {
+  target.get(target.skip(0, scheme_bytes)) is some(':') and target[0].is_letter()
+}
