@@ -1,0 +1,84 @@
+// Reads the path in a link's target, and writes another in the same style.
+import html
+import system
+import unicode
+import ./addresses { Route }
+import ./spans { Syntax }
+
+pub data Target {
+  path_size: Size,  // The bytes after these are a query or a heading, and are never rewritten.
+  route: Route,
+  is_from_top: Bool,
+  starts_with_dot: Bool,
+  ends_with_slash: Bool,
+  has_spaces: Bool,
+}
+
+// Returns none if the target has no path of a file. It may be a web address, a heading on the same
+// page, or a template for a site generator to fill in.
+pub fn read(written: [u8], syntax: Syntax) -> Target? {
+  (path, path_size) = unescaped_path(written, syntax)
+  is_template = path.contains(`{{`) or path.contains(`{%`)
+  if path.is_empty() or spans.has_scheme(path) or path.starts_with("//") or is_template {
+    return none
+  }
+
+  names = path.split('/').map(name => system.decode_file_name(name.percent_decode() else copy name))
+  Target {
+    path_size,
+    route: Route.of_names(names),
+    is_from_top: path.starts_with("/"),
+    starts_with_dot: path.starts_with("./"),
+    ends_with_slash: path.ends_with("/"),
+    has_spaces: written[..path_size].has(' '),
+  }
+}
+
+// Returns the part before any `?` or `#` without its escapes, and its size with them.
+fn unescaped_path(written: [u8], syntax: Syntax) -> (List<u8>, Size) {
+  var path = List<u8>(), at: Size = 0
+  while at < written.size {
+    (piece, size) = unescape_next(written[at..], syntax)
+    if piece.starts_with("?") or piece.starts_with("#") { break }
+    path.extend(piece)
+    at += size
+  }
+
+  (path, at)
+}
+
+fn unescape_next(rest: [u8], syntax: Syntax) -> (List<u8>, Size) {
+  if rest[0] == '\\' and syntax is :html { return (['/'], 1) }  // Browsers read it so.
+  if spans.is_escape(rest, 0) { return ([rest[1]], 2) }
+  if rest[0] == '&' and html.parse_reference(rest[1..], true) is some((text, size)) {
+    if syntax is :html or rest[size] == ';' { return (text.into_bytes(), size + 1) }
+  }
+
+  ([rest[0]], 1)
+}
+
+// Writes a path that's safe wherever this target's was.
+pub fn Target.spell(self, route: Route) -> Text {
+  var path = "../".repeat(route.ups) + route.names.map(name => escape(name, @has_spaces)).join("/")
+  if @ends_with_slash and not route.names.is_empty() { path.add("/") }
+  if @is_from_top { return "/{path}" }
+  if route.ups == 0 and (@starts_with_dot or path.is_empty()) { "./{path}" } else { path }
+}
+
+// These mean nothing special in a URL, in Markdown or in HTML.
+const plain =
+  ascii_set_where(c => c.is_letter() or c.is_digit() or c is '-' | '.' | '_' | '~' | '+' | '@')
+
+// Letters of any script are left readable.
+pub fn escape(name: Str, keeps_spaces: Bool = false) -> Text {
+  var escaped = ""
+  for c in name.chars {
+    if unicode.is_letter(c) or (c == ' ' and keeps_spaces and name == name.trim()) {
+      escaped.push_char(c)
+    } else {
+      escaped.add(system.raw_name_bytes("{c}").percent_encode(plain))
+    }
+  }
+
+  escaped
+}
