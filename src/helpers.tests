@@ -6,7 +6,7 @@ import ./tree { Tree }
 pub fn tree_of(paths: [Str]) -> Tree { docs_of(paths.map(path => (path, ""))).tree }
 
 pub fn docs_of(files: [(Str, Str)]) -> Docs {
-  var built = Docs {}
+  var built = Docs { tree: Tree { home: ["repo", "docs"] } }
   for (path, contents) in files {
     address = addresses.parse(path)
     kind = tree.kind_of_file(path)

@@ -1,6 +1,6 @@
 // What's in the documentation folder, by name.
 import unicode
-import ./addresses { Address }
+import ./addresses { Address, Route }
 
 pub const page_extensions: List<Text> = ["md", "markdown"]
 
@@ -12,7 +12,10 @@ const picture_extensions: List<Text> = [
 // folder that's skipped.
 pub type Kind = page | picture | other_file | folder | opaque
 
-pub data Tree { entries: Map<Address, Kind> = Map() }
+pub data Tree {
+  entries: Map<Address, Kind> = Map(),
+  home: Address = [],  // the folder's own absolute path
+}
 
 pub fn is_skipped(name: Str) -> Bool { name is ".git" | "node_modules" }
 
@@ -40,3 +43,13 @@ pub fn Tree.add(edit self, address: Address, kind: Kind) {
 }
 
 pub fn Tree.is_page(self, address: [Text]) -> Bool { @entries.get(address) is some(:page) }
+
+// A route may leave the folder and come back in, as ../docs/a.md does. This takes the detour out.
+pub fn Tree.without_detour(self, take place: Route) -> Route {
+  while 0 < place.ups <= @home.size and place.names.first() == @home[@home.size - place.ups] {
+    place.ups -= 1
+    _ = place.names.remove(0)
+  }
+
+  place
+}

@@ -1,0 +1,133 @@
+// Works out what a link reaches, and how to write a link that reaches something.
+import ./addresses { Address, Route, folder_of, name_of }
+import ./targets { Target }
+import ./tree { Tree }
+
+// A link to a folder reaches the first of these that's in it.
+const index_names: List<Text> = ["index.md", "_index.md", "README.md", "readme.md"]
+
+// The ways to name the page guide/index.md: in full, as guide/index, as guide/index.html or as
+// guide/.
+pub type Form = full | without_extension | as_html | as_folder
+
+pub data Reach {
+  place: Route,  // from the top
+  form: Form = :full,
+  mount: Address = [],  // what comes before the top in a path such as /docs/a.md
+}
+
+pub type Site { pub readonly tree: Tree, by_loose_key: Map<Text, List<Address>> }
+
+pub fn Site.new(take files: Tree) -> Site {
+  var by_loose_key = Map<Text, List<Address>>()
+  for address, _ in files.entries {
+    by_loose_key.get_or_insert(tree.loose_key(address), []).push(address)
+  }
+
+  Site { tree: files, by_loose_key }
+}
+
+// Returns what a link on this page reaches, or none if it's broken. It's taken to work if it leads
+// where we can't look, or if it would work on a disk that ignores case.
+pub fn Site.reach(self, page: Address, target: Target) -> Reach? {
+  for named in @places_named(page, target) {
+    if @look_up(named.place) is some(found) { return Reach { ..found, mount: named.mount } }
+    if @by_loose_key.get(tree.loose_key(named.place.names)) is some([only]) {
+      return Reach { ..try @look_up(Route { names: only }), mount: named.mount }
+    }
+  }
+
+  none
+}
+
+// Unlike `reach`, this forgives nothing.
+pub fn Site.leads_to(self, page: Address, target: Target, place: Route) -> Bool {
+  for named in @places_named(page, target) {
+    if named.place == place { return true }
+    if @look_up(named.place) is some(found) { return found.place == place }
+  }
+
+  false
+}
+
+// Returns a path for a link on this page, in the form that `wanted` gives if that reaches it.
+pub fn Site.path_to(self, page: Address, wanted: Reach, style: Target) -> Text {
+  if shortened(wanted) is some(names) {
+    path = spell(page, Reach { ..wanted, place: Route { names } }, style)
+    if targets.read(path, :markdown) is some(short) and @leads_to(page, short, wanted.place) {
+      return path
+    }
+  }
+
+  is_file = wanted.form is not :full
+  spell(page, wanted, Target { ..style, ends_with_slash: style.ends_with_slash and not is_file })
+}
+
+fn spell(page: Address, wanted: Reach, style: Target) -> Text {
+  if style.is_from_top {
+    return style.spell(Route { names: wanted.mount + wanted.place.names })
+  }
+
+  style.spell(addresses.route_to(folder_of(page), wanted.place))
+}
+
+fn shortened(wanted: Reach) -> Address? {
+  file = wanted.place.names
+  match wanted.form {
+    :full => none
+    :without_extension => with_name(file, name_of(file).cut_last('.').0)
+    :as_html => with_name(file, "{name_of(file).cut_last('.').0}.html")
+    :as_folder => copy folder_of(file)
+  }
+}
+
+fn with_name(file: Address, name: Str) -> Address { folder_of(file) + ["{name}"] }
+
+// A path that begins with / may start at the top of the documentation, or at a folder above it.
+fn Site.places_named(self, page: Address, target: Target) -> List<Reach> {
+  if not target.is_from_top {
+    return [Reach { place: @tree.without_detour(addresses.follow(folder_of(page), target.route)) }]
+  }
+
+  var places = List<Reach>()
+  for size in 0..=@tree.home.size {
+    mount = @tree.home.last_items(size)
+    if addresses.is_within(target.route.names, mount) {
+      places.push(Reach { place: Route { names: copy target.route.names[size..] }, mount })
+    }
+  }
+
+  places
+}
+
+fn Site.look_up(self, place: Route) -> Reach? {
+  if @is_out_of_sight(place) { return Reach { place } }
+  is_folder = place.names.is_empty() or @tree.entries.get(place.names) is some(:folder)
+  if @tree.entries.has(place.names) and not is_folder { return Reach { place } }
+  for (page, form) in pages_meant_by(place.names) {
+    if @tree.is_page(page) { return Reach { place: Route { names: page }, form } }
+  }
+
+  if is_folder { Reach { place } } else { none }
+}
+
+fn Site.is_out_of_sight(self, place: Route) -> Bool {
+  for depth in 1..place.names.size {
+    if @tree.entries.get(place.names[..depth]) is some(:opaque) { return true }
+  }
+
+  place.ups > 0
+}
+
+fn pages_meant_by(address: Address) -> List<(Address, Form)> {
+  var pages = index_names.map(index => (address + [index], Form.as_folder))
+  name = address.last() else return pages
+  for extension in tree.page_extensions {
+    pages.push((with_name(address, "{name}.{extension}"), :without_extension))
+    if name.strip_suffix(".html") is some(stem) {
+      pages.push((with_name(address, "{stem}.{extension}"), :as_html))
+    }
+  }
+
+  pages
+}
