@@ -5,8 +5,9 @@ import ./tree { Tree }
 
 pub data Docs { tree: Tree = Tree {}, pages: Map<Address, List<u8>> = Map() }
 
-pub fn read(folder: io.Folder) -> Docs {
-  var docs = Docs {}
+// `home` is the folder's absolute path.
+pub fn read(folder: io.Folder, home: Address) -> Docs {
+  var docs = Docs { tree: Tree { home } }
   for entry in folder.walk(enter: path => not is_skipped(path)) {
     address = addresses.parse(entry.name)
     kind: tree.Kind = match entry.stat.kind {

@@ -2,6 +2,7 @@
 import cli
 import io
 import system
+import ./addresses { Address, Route }
 import ./docs
 import ./plan
 import ./preview
@@ -12,14 +13,16 @@ data Options { folder: cli.File, outline: cli.File }
 
 Options is cli.Cli { folder as "DOCS", outline as "OUTLINE" }
 
-fn show_preview(folder: io.Folder, outline: Str) {
-  before = docs.read(folder)
+fn show_preview(folder: io.Folder, home: Address, outline: Str) {
+  before = docs.read(folder, home)
   io.write_stdout(preview.text(before, plan.make(before, outline)))
 }
 
 fn run(options: Options) {
   outline = io.read_text(options.outline.path())
-  show_preview(io.Folder.open_to_read(options.folder.path()), outline)
+  path = options.folder.path()
+  home = Route.of_names(addresses.parse(io.real_path(path))).names
+  show_preview(io.Folder.open_to_read(path), home, outline)
 }
 
 fn report(exit_code: u8, messages: [Text]) -> u8 {

@@ -5,19 +5,25 @@ fn with_files(files: [(Str, [u8])], scene: fn()) {
   scenarios.run(main, autostart: false, files: files, scene)
 }
 
-test "the preview lists the moves, and the pages that the outline leaves out" with scenarios {
+test "the preview shows moves and changed lines together" with scenarios {
   files: List<(Str, [u8])> = [
     ("outline", "guide/\n  a.md -> start.md\nb.md"),
-    ("docs/a.md", ""),
-    ("docs/b.md", ""),
+    ("docs/a.md", "# A\nSee [b](b.md#top).\r\n"),
+    ("docs/b.md", "\u{1b}[a](../docs/a.md)\n[x](x.md)"),
     ("docs/c.md", ""),
     ("docs/node_modules/d.md", ""),
   ]
   with_files(files, () => {
     expect run_command("docs outline").stdout == """
       move a.md -> guide/start.md
+          2 - See [b](b.md#top).
+          2 + See [b](../b.md#top).
+      edit b.md
+          1 - \u{fffd}[a](../docs/a.md)
+          1 + \u{fffd}[a](guide/start.md)
+      note: b.md:2: x.md reaches no file, and is left as it is
       note: c.md isn't in the outline, and stays
-      1 file to move.
+      1 file to move, 2 to edit.
 
       """
   })

@@ -73,3 +73,18 @@ fn blocker_above(address: Address, before: Tree) -> Address? {
 
   none
 }
+
+// A folder that the moves leave empty is gone afterward.
+pub fn tree_after(moves: Moves, before: Tree) -> Tree {
+  var left = Set<Address>()
+  for from, _ in moves {
+    for depth in 1..from.size { left.add(copy from[..depth]) }
+  }
+
+  var after = Tree { home: before.home }
+  for address, kind in before.entries {
+    if not left.has(address) { after.add(address_after(moves, address), kind) }
+  }
+
+  after
+}

@@ -7,13 +7,34 @@ import ./plan { Plan }
 pub fn text(docs: Docs, plan: Plan) -> Text {
   var lines = List<Text>()
   for file, _ in docs.tree.entries {
-    to = plan.moves.get(file) else continue
-    lines.push("move {addresses.text(file)} -> {addresses.text(to)}")
+    if plan.moves.get(file) is some(to) {
+      lines.push("move {addresses.text(file)} -> {addresses.text(to)}")
+    } else if plan.rewrites.has(file) {
+      lines.push("edit {addresses.text(file)}")
+    }
+
+    if docs.pages.get(file) is some(before) and plan.rewrites.get(file) is some(after) {
+      lines.append(changed_lines(before, after))
+    }
   }
 
   for note in plan.notes { lines.push("note: {note}") }
-  lines.push("{plan.moves.size.with_noun("file", "files")} to move.")
+  lines.push("{plan.moves.size.with_noun("file", "files")} to move, {plan.rewrites.size} to edit.")
 
   // Names and lines are other people's text, which mustn't control the terminal.
   lines.map(line => printf.replace_control_chars(line.replace("\t", "    ")) + "\n").join("")
+}
+
+// A repair never adds or removes a line break, so the lines pair up.
+fn changed_lines(before: [u8], after: [u8]) -> List<Text> {
+  var shown = List<Text>()
+  new_lines = after.split('\n').list()
+  for index, line in before.split('\n').list() {
+    if line == new_lines[index] { continue }
+    number = "{index + 1}".pad_start(5)
+    shown.push("{number} - {line.trim_end().utf8_lossy()}")
+    shown.push("{number} + {new_lines[index].trim_end().utf8_lossy()}")
+  }
+
+  shown
 }

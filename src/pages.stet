@@ -1,0 +1,94 @@
+// A page's links, and how they're repaired when files move.
+import ./addresses { Address, Route }
+import ./edits { Edit }
+import ./markdown/links
+import ./moves { Moves }
+import ./problems { refusal }
+import ./site { Reach, Site }
+import ./spans { Link, Span }
+import ./targets { Target }
+
+pub type Status = not_a_path | broken | working(Target, Reach)
+
+pub data PageLink { link: Link, status: Status }
+
+pub data Page { address: Address, text: List<u8>, links: List<PageLink> }
+
+pub fn read(address: Address, text: [u8], before: Site) -> Page {
+  // Its links couldn't be found, and would break unnoticed.
+  if text.starts_with([0xff, 0xfe]) or text.starts_with([0xfe, 0xff]) {
+    fail refusal("{addresses.text(address)} is UTF-16: save it as UTF-8")
+  }
+
+  page_links = links.find(text).map(link => {
+    target = targets.read(link.span.of(text), link.syntax)
+      else return PageLink { link, status: :not_a_path }
+    reach = before.reach(address, target) else return PageLink { link, status: :broken }
+    PageLink { link, status: :working(target, reach) }
+  })
+
+  Page { address, text, links: page_links }
+}
+
+fn place_after(moved: Moves, place: Route) -> Route {
+  if place.ups > 0 { place } else { Route { names: moves.address_after(moved, place.names) } }
+}
+
+// Returns the page's new text. A link that still works is left as it's written.
+pub fn Page.repaired(self, moved: Moves, after: Site) -> List<u8> {
+  claim if succeeds { @is_repaired_by(result, moved, after) }
+
+  address = moves.address_after(moved, @address)
+  var changes = List<Edit>()
+  for PageLink { link, status } in @links {
+    :working(target, reach) = status else continue
+    wanted = Reach { ..copy reach, place: place_after(moved, reach.place) }
+    if after.leads_to(address, target, wanted.place) { continue }
+    changes.push(Edit {
+      span: Span { start: link.span.start, end: link.span.start + target.path_size },
+      replacement: after.path_to(address, wanted, target).into_bytes(),
+    })
+  }
+
+  text = edits.apply(@text, changes)
+  if not @is_repaired_by(text, moved, after) {
+    fail refusal("{addresses.text(@address)} has a link that can't be rewritten safely")
+  }
+
+  text
+}
+
+// Reads the new text from scratch. It must have the same links, each working one must reach the
+// same file and heading, and every byte must be the same apart from those links' paths.
+fn Page.is_repaired_by(self, text: [u8], moved: Moves, after: Site) -> Bool {
+  address = moves.address_after(moved, @address)
+  new_links = links.find(text)
+  if new_links.size != @links.size { return false }
+
+  var old_at: Size = 0, new_at: Size = 0
+  for index, PageLink { link, status } in @links {
+    :working(target, reach) = status else continue
+    span = new_links[index].span
+    new_target = targets.read(span.of(text), new_links[index].syntax) else return false
+    if not after.leads_to(address, new_target, place_after(moved, reach.place)) { return false }
+    if @text[old_at..link.span.start] != text[new_at..span.start] { return false }
+    old_at = link.span.start + target.path_size
+    new_at = span.start + new_target.path_size
+    if @text[old_at..link.span.end] != text[new_at..span.end] { return false }  // the heading
+  }
+
+  @text[old_at..] == text[new_at..]
+}
+
+pub fn Page.notes_on_broken_links(self) -> List<Text> {
+  var notes = List<Text>(), line = 1, at: Size = 0
+  for PageLink { link, status } in @links {
+    if status is not :broken { continue }
+    line += @text[at..link.span.start].count(c => c == '\n')
+    at = link.span.start
+    written = link.span.of(@text).utf8_lossy()
+    notes.push("{addresses.text(@address)}:{line}: {written} reaches no file, and is left as it is")
+  }
+
+  notes
+}

@@ -1,0 +1,62 @@
+import ./addresses { parse }
+import ./helpers { tree_of }
+import ./problems { Refusal }
+
+// The page a.md moves to x/a.md, and b.md to y/new.md. c.md stays.
+fn example_moves() -> Moves {
+  Map.of_pairs([(parse("a.md"), parse("x/a.md")), (parse("b.md"), parse("y/new.md"))])
+}
+
+fn page_of(text: [u8]) -> Page {
+  read(["a.md"], text, Site(tree_of(["a.md", "b.md", "c.md"])))
+}
+
+fn site_after() -> Site { Site(tree_of(["x/a.md", "y/new.md", "c.md"])) }
+
+fn repair(text: Str) -> Text {
+  page_of(text).repaired(example_moves(), site_after()).utf8_lossy()
+}
+
+test "links follow their pages, and keep their headings and titles" {
+  expect repair(`[b](b.md#Two%20words "b.md") [c](<c.md?raw>) <a href='/b.html#x'>`)
+    == `[b](../y/new.md#Two%20words "b.md") [c](<../c.md?raw>) <a href='/y/new.html#x'>`
+  expect repair("[main]: ../src/main.c#L4\r\n") == "[main]: ../../src/main.c#L4\r\n"
+}
+
+test "code, and links that still work or never did, are left alone" {
+  text = "`[b](b.md)` [a](././a.md) [a](#a) [c](/c.md) [d](d.md) [e](https://x.org/b.md)"
+  expect repair(text) == text
+}
+
+test "bytes that aren't UTF-8 are kept" {
+  expect page_of(concat([[0xe9], "[c](c.md)"])).repaired(example_moves(), site_after())
+    == concat([[0xe9], "[c](../c.md)"])
+  expect page_of([0xff, 0xfe, '#', 0]) fails Refusal { .. }
+}
+
+test "broken links are noted with their lines" {
+  expect page_of("[d](d.md)\n[c](c.md)\n[e](e.md#x)").notes_on_broken_links() == [
+    "a.md:1: d.md reaches no file, and is left as it is",
+    "a.md:3: e.md#x reaches no file, and is left as it is",
+  ]
+}
+
+test "the check rejects a wrong page, a wrong heading and any other change" {
+  page = page_of("a [c](c.md#x) [d](d.md)")
+  expect page.is_repaired_by("a [c](../c.md#x) [d](d.md)", example_moves(), site_after())
+  wrong = each(
+    "a [c](c.md#x) [d](d.md)",
+    "a [c](a.md#x) [d](d.md)",
+    "a [c](../c.md#y) [d](d.md)",
+    "A [c](../c.md#x) [d](d.md)",
+    "a [c](../c.md#x) [d](../d.md)",
+    "a [c](../c.md#x)",
+  )
+  expect not page.is_repaired_by(wrong, example_moves(), site_after())
+}
+
+test "a rewrite that would change how the page reads is refused" {
+  expect repair("[a](../a(b#c))") fails Refusal {
+    problems: ["a.md has a link that can't be rewritten safely"],
+  }
+}
