@@ -7,7 +7,6 @@ import ./addresses { Address }
 import ./problems { refuse_if_any }
 import ./tree
 
-const max_name_bytes = 255  // Common file systems allow no more.
 const blanks = ascii_set(" \t")
 
 pub data Entry { line: Int, from: Address, to: Address }
@@ -78,7 +77,7 @@ fn new_names(path: Str) -> Address {
       fail BadLine { reason: "\"{name}\" can't be the name of a folder or a page" }
     }
 
-    if name.size > max_name_bytes { fail BadLine { reason: "{name} is too long for a name" } }
+    if name.size > tree.max_name_bytes { fail BadLine { reason: "{name} is too long for a name" } }
   }
 
   names

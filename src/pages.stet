@@ -30,6 +30,18 @@ pub fn read(address: Address, text: [u8], before: Site) -> Page {
   Page { address, text, links: page_links }
 }
 
+// Returns what the page links to inside the documentation folder.
+pub fn Page.places_reached(self) -> Set<Address> {
+  var places = Set<Address>()
+  for each_link in @links {
+    if each_link.status is :working(_, reach) and reach.place.ups == 0 {
+      places.add(reach.place.names)
+    }
+  }
+
+  places
+}
+
 fn place_after(moved: Moves, place: Route) -> Route {
   if place.ups > 0 { place } else { Route { names: moves.address_after(moved, place.names) } }
 }

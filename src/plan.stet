@@ -4,6 +4,7 @@ import ./docs { Docs }
 import ./moves { Moves }
 import ./outline
 import ./pages { Page }
+import ./pictures
 import ./site { Site }
 
 pub data Plan {
@@ -18,7 +19,9 @@ pub fn make(docs: Docs, outline_text: Str) -> Plan {
   var all_pages = List<Page>()
   for address, text in docs.pages { all_pages.push(pages.read(address, text, before)) }
 
-  moved = moves.of_pages(places, docs.tree)
+  var moved = moves.of_pages(places, docs.tree)
+  for from, to in pictures.place(all_pages, moved, docs.tree) { moved[from] = to }
+
   after = Site(moves.tree_after(moved, docs.tree))
   var rewrites = Map<Address, List<u8>>(), notes = List<Text>()
   for page in all_pages {

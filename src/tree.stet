@@ -2,6 +2,8 @@
 import unicode
 import ./addresses { Address, Route }
 
+pub const max_name_bytes = 255  // Common file systems allow no more.
+
 pub const page_extensions: List<Text> = ["md", "markdown"]
 
 const picture_extensions: List<Text> = [
