@@ -1,9 +1,14 @@
 // Reads the documentation folder into memory.
 import io
 import ./addresses { Address }
+import ./redirects
 import ./tree { Tree }
 
-pub data Docs { tree: Tree = Tree {}, pages: Map<Address, List<u8>> = Map() }
+pub data Docs {
+  tree: Tree = Tree {},
+  pages: Map<Address, List<u8>> = Map(),
+  redirect_list: Text = "",
+}
 
 // `home` is the folder's absolute path.
 pub fn read(folder: io.Folder, home: Address) -> Docs {
@@ -19,6 +24,9 @@ pub fn read(folder: io.Folder, home: Address) -> Docs {
 
     docs.tree.add(address, kind)
     if kind is :page { docs.pages[address] = folder.read(entry.name) }
+    if kind is :other_file and entry.name == redirects.file_name {
+      docs.redirect_list = folder.read_text(entry.name)
+    }
   }
 
   docs

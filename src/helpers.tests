@@ -12,6 +12,7 @@ pub fn docs_of(files: [(Str, Str)]) -> Docs {
     kind = tree.kind_of_file(path)
     built.tree.add(address, kind)
     if kind is :page { built.pages[address] = copy contents.bytes }
+    if path == "redirects.txt" { built.redirect_list = contents }
   }
 
   built

@@ -21,9 +21,11 @@ test "the preview shows moves and changed lines together" with scenarios {
       edit b.md
           1 - \u{fffd}[a](../docs/a.md)
           1 + \u{fffd}[a](guide/start.md)
+      edit redirects.txt
+            + /a.md /guide/start.md
       note: b.md:2: x.md reaches no file, and is left as it is
       note: c.md isn't in the outline, and stays
-      1 file to move, 2 to edit.
+      1 file to move, 3 to edit.
 
       """
   })

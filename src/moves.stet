@@ -2,6 +2,7 @@
 import ./addresses { Address }
 import ./outline { Entry }
 import ./problems { refuse_if_any }
+import ./redirects { Redirects }
 import ./tree { Tree }
 
 // The new address of each file that moves, by its old one.
@@ -9,17 +10,19 @@ pub type Moves = Map<Address, Address>
 
 pub fn address_after(moves: Moves, file: Address) -> Address { moves.get(file) else file }
 
-// Returns where each page that the outline lists belongs, even if it's there already.
-pub fn places_in_outline(entries: [Entry], before: Tree) -> Moves {
+// Returns where each page that the outline lists belongs, even if it's there already. A page may
+// be listed by an old address, so an outline stays good once it has been applied.
+pub fn places_in_outline(entries: [Entry], before: Tree, earlier: Redirects) -> Moves {
   var places = Moves(), problems = List<Text>()
   for entry in entries {
-    name = addresses.text(entry.from)
-    if not before.is_page(entry.from) {
+    page = earlier.get(entry.from) else entry.from
+    name = addresses.text(page)
+    if not before.is_page(page) {
       problems.push("outline line {entry.line}: there's no page {name}")
-    } else if places.has(entry.from) {
+    } else if places.has(page) {
       problems.push("outline line {entry.line}: {name} is listed twice")
     } else {
-      places[entry.from] = entry.to
+      places[page] = entry.to
     }
   }
 

@@ -5,6 +5,7 @@ import ./moves { Moves }
 import ./outline
 import ./pages { Page }
 import ./pictures
+import ./redirects
 import ./site { Site }
 
 pub data Plan {
@@ -14,24 +15,39 @@ pub data Plan {
 }
 
 pub fn make(docs: Docs, outline_text: Str) -> Plan {
-  places = moves.places_in_outline(outline.parse(outline_text), docs.tree)
-  before = Site(docs.tree)
+  earlier = redirects.read(docs.redirect_list, docs.tree)
+  places = moves.places_in_outline(outline.parse(outline_text), docs.tree, earlier)
+  before = Site(docs.tree, earlier)
   var all_pages = List<Page>()
   for address, text in docs.pages { all_pages.push(pages.read(address, text, before)) }
 
-  var moved = moves.of_pages(places, docs.tree)
-  for from, to in pictures.place(all_pages, moved, docs.tree) { moved[from] = to }
+  page_moves = moves.of_pages(places, docs.tree)
+  var moved = copy page_moves
+  for from, to in pictures.place(all_pages, page_moves, docs.tree) { moved[from] = to }
 
   after = Site(moves.tree_after(moved, docs.tree))
-  var rewrites = Map<Address, List<u8>>(), notes = List<Text>()
+  var rewrites = Map<Address, List<u8>>()
   for page in all_pages {
     text = page.repaired(moved, after)
     if text != page.text { rewrites[page.address] = text }
-    if not places.has(page.address) {
-      notes.push("{addresses.text(page.address)} isn't in the outline, and stays")
-    }
+  }
 
+  redirects.check_name_is_free(after.tree)
+  later = redirects.updated(earlier, page_moves, after.tree.pages())
+  list = redirects.write(docs.redirect_list, later)
+  if list != docs.redirect_list { rewrites[[redirects.file_name]] = list.into_bytes() }
+
+  var notes = List<Text>()
+  for page in all_pages {
+    name = addresses.text(page.address)
+    if not places.has(page.address) { notes.push("{name} isn't in the outline, and stays") }
     notes.append(page.notes_on_broken_links())
+  }
+
+  for from, to in page_moves {
+    if page_moves.has(to) or (earlier.get(to) is some(page) and page != from) {
+      notes.push("{addresses.text(to)} will be a different page, so that address has no redirect")
+    }
   }
 
   Plan { moves: moved, rewrites, notes }

@@ -3,19 +3,25 @@ import printf
 import ./addresses
 import ./docs { Docs }
 import ./plan { Plan }
+import ./redirects
 
 pub fn text(docs: Docs, plan: Plan) -> Text {
   var lines = List<Text>()
   for file, _ in docs.tree.entries {
     if plan.moves.get(file) is some(to) {
       lines.push("move {addresses.text(file)} -> {addresses.text(to)}")
-    } else if plan.rewrites.has(file) {
+    } else if plan.rewrites.has(file) and docs.pages.has(file) {
       lines.push("edit {addresses.text(file)}")
     }
 
     if docs.pages.get(file) is some(before) and plan.rewrites.get(file) is some(after) {
       lines.append(changed_lines(before, after))
     }
+  }
+
+  if plan.rewrites.get([redirects.file_name]) is some(list) {
+    lines.push("edit {redirects.file_name}")
+    lines.append(changed_redirects(docs.redirect_list, list.utf8_lossy()))
   }
 
   for note in plan.notes { lines.push("note: {note}") }
@@ -37,4 +43,13 @@ fn changed_lines(before: [u8], after: [u8]) -> List<Text> {
   }
 
   shown
+}
+
+fn changed_redirects(before: Str, after: Str) -> List<Text> {
+  lines_only_in(before, after, "-") + lines_only_in(after, before, "+")
+}
+
+fn lines_only_in(list: Str, other: Str, sign: Str) -> List<Text> {
+  others = Set.of(other.lines().map(line => "{line}"))
+  list.lines().filter(line => not others.has(line)).map(line => "      {sign} {line}")
 }

@@ -1,5 +1,6 @@
 // Works out what a link reaches, and how to write a link that reaches something.
 import ./addresses { Address, Route, folder_of, name_of }
+import ./redirects { Redirects }
 import ./targets { Target }
 import ./tree { Tree }
 
@@ -16,22 +17,30 @@ pub data Reach {
   mount: Address = [],  // what comes before the top in a path such as /docs/a.md
 }
 
-pub type Site { pub readonly tree: Tree, by_loose_key: Map<Text, List<Address>> }
+pub type Site {
+  pub readonly tree: Tree,
+  redirects: Redirects,
+  by_loose_key: Map<Text, List<Address>>,
+}
 
-pub fn Site.new(take files: Tree) -> Site {
+pub fn Site.new(take files: Tree, take redirects: Redirects = Map()) -> Site {
   var by_loose_key = Map<Text, List<Address>>()
   for address, _ in files.entries {
     by_loose_key.get_or_insert(tree.loose_key(address), []).push(address)
   }
 
-  Site { tree: files, by_loose_key }
+  Site { tree: files, redirects, by_loose_key }
 }
 
 // Returns what a link on this page reaches, or none if it's broken. It's taken to work if it leads
-// where we can't look, or if it would work on a disk that ignores case.
+// where we can't look, or to a redirect, or if it would work on a disk that ignores case.
 pub fn Site.reach(self, page: Address, target: Target) -> Reach? {
   for named in @places_named(page, target) {
     if @look_up(named.place) is some(found) { return Reach { ..found, mount: named.mount } }
+    if @redirected(named.place.names) is some(found) {
+      return Reach { ..found, mount: named.mount }
+    }
+
     if @by_loose_key.get(tree.loose_key(named.place.names)) is some([only]) {
       return Reach { ..try @look_up(Route { names: only }), mount: named.mount }
     }
@@ -109,6 +118,16 @@ fn Site.look_up(self, place: Route) -> Reach? {
   }
 
   if is_folder { Reach { place } } else { none }
+}
+
+fn Site.redirected(self, address: Address) -> Reach? {
+  for (old_address, form) in [(address, Form.full)] + pages_meant_by(address) {
+    if @redirects.get(old_address) is some(page) {
+      return Reach { place: Route { names: page }, form }
+    }
+  }
+
+  none
 }
 
 fn Site.is_out_of_sight(self, place: Route) -> Bool {

@@ -46,6 +46,10 @@ pub fn Tree.add(edit self, address: Address, kind: Kind) {
 
 pub fn Tree.is_page(self, address: [Text]) -> Bool { @entries.get(address) is some(:page) }
 
+pub fn Tree.pages(self) -> Set<Address> {
+  Set.of(@entries.keys().filter(address => @is_page(address)))
+}
+
 // A route may leave the folder and come back in, as ../docs/a.md does. This takes the detour out.
 pub fn Tree.without_detour(self, take place: Route) -> Route {
   while 0 < place.ups <= @home.size and place.names.first() == @home[@home.size - place.ups] {

@@ -1,0 +1,132 @@
+// The list of redirects. Each line is a comment, or an old address and the page that it now has:
+//
+//     /setup/install.md /guide/install.md
+import ./addresses { Address }
+import ./moves { Moves, address_after }
+import ./problems { refusal, refuse_if_any }
+import ./targets
+import ./tree { Tree }
+
+pub const file_name = "redirects.txt"
+
+// The page that each old address leads to.
+pub type Redirects = Map<Address, Address>
+
+data Redirect { from: Address, to: Address }
+
+// Follows each redirect to its end. One from the address of a live page is left out, since the
+// page is there again.
+pub fn read(list: Str, before: Tree) -> Redirects {
+  var hops = Redirects(), problems = List<Text>()
+  for index, line in list.lines() {
+    if is_comment(line) { continue }
+    redirect = parse_line(line) else {
+      problems.push("{file_name} line {index + 1}: expected /OLD-ADDRESS /NEW-ADDRESS")
+      continue
+    }
+
+    if hops.get_or_insert(redirect.from, redirect.to) != redirect.to {
+      problems.push("{file_name} line {index + 1}: that address already leads somewhere else")
+    }
+  }
+
+  var direct = Redirects()
+  for from, _ in hops {
+    if before.is_page(from) { continue }
+    if page_at_end(from, hops, before) is some(page) {
+      direct[from] = page
+    } else {
+      problems.push("{file_name}: {spell(from)} leads to no page: correct its line, or remove it")
+    }
+  }
+
+  refuse_if_any(problems)
+  direct
+}
+
+// A chain with more steps than there are redirects is a loop.
+fn page_at_end(from: Address, hops: Redirects, before: Tree) -> Address? {
+  var at = from
+  for _ in 0..hops.size {
+    at = try hops.get(at)
+    if before.is_page(at) { return at }
+  }
+
+  none
+}
+
+// Returns the redirects for after the moves. `live` has the pages' addresses by then.
+pub fn updated(earlier: Redirects, page_moves: Moves, live: Set<Address>) -> Redirects {
+  require every _, page in earlier { live.has(address_after(page_moves, page)) }
+  require every _, page in page_moves { live.has(page) }
+
+  // Every redirect reaches a live page in one hop, and none hides a page.
+  claim every from, to in result { live.has(to) and not result.has(to) and not live.has(from) }
+
+  // No old address is forgotten: it leads to the same page as before, unless a page now has it.
+  claim every from, to in page_moves { live.has(from) or result.get(from) == to }
+  claim every from, to in earlier {
+    live.has(from) or page_moves.has(from) or result.get(from) == address_after(page_moves, to)
+  }
+
+  var all = Redirects()
+  for from, to in earlier {
+    if not live.has(from) { all[from] = address_after(page_moves, to) }
+  }
+
+  for from, to in page_moves {
+    if not live.has(from) { all[from] = to }
+  }
+
+  all
+}
+
+// Refuses if something else has the list's name, on any disk.
+pub fn check_name_is_free(after: Tree) {
+  for address, kind in after.entries {
+    is_list = address == [file_name] and kind is :other_file
+    if not is_list and tree.loose_key(address) == file_name {
+      fail refusal("{addresses.text(address)} is in the way of the list of redirects")
+    }
+  }
+}
+
+// Returns the list with these redirects. Its comments and its order are kept.
+pub fn write(list: Str, redirects: Redirects) -> Text {
+  line_break = if list.contains("\r\n") { "\r\n" } else { "\n" }
+  var lines = List<Text>(), written = Set<Address>()
+  for line in list.lines() {
+    if parse_line(line) is some(redirect) {
+      to = redirects.get(redirect.from) else continue
+      written.add(redirect.from)
+      lines.push(if to == redirect.to { "{line}" } else { "{line.words().list()[0]} {spell(to)}" })
+    } else {
+      lines.push(line)
+    }
+  }
+
+  for from, to in redirects {
+    if not written.has(from) { lines.push("{spell(from)} {spell(to)}") }
+  }
+
+  if lines == list.lines().map(line => copy line) {
+    list
+  } else {
+    lines.map(line => line + line_break).join("")
+  }
+}
+
+fn is_comment(line: Str) -> Bool { line.is_blank() or line.trim().starts_with("#") }
+
+fn parse_line(line: Str) -> Redirect? {
+  [from, to] = line.words().list() else return none
+  Redirect { from: try parse_address(from), to: try parse_address(to) }
+}
+
+fn parse_address(word: Str) -> Address? {
+  target = try targets.read(word, :markdown)
+  is_plain = target.is_from_top and target.route.ups == 0 and target.path_size == word.size
+  if is_plain { target.route.names } else { none }
+}
+
+fn spell(address: Address) -> Text { "/" + address.map(name => targets.escape(name)).join("/") }

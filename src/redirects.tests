@@ -1,0 +1,51 @@
+import ./helpers { docs_of }
+import ./plan
+import ./problems { Refusal }
+
+fn plan_for(list: Str, outline: Str) -> plan.Plan {
+  plan.make(docs_of([("a.md", ""), ("b.md", "[a](old.md#x) [a](old)"), (file_name, list)]), outline)
+}
+
+fn list_after(list: Str, outline: Str) -> Text {
+  plan_for(list, outline).rewrites.get([file_name])?.utf8_lossy() else list
+}
+
+test "a moved page gets a redirect, and its older ones follow it" {
+  expect list_after("# Ours\r\n/old/  /a.md\r\n/c.md   /b.md", "my guide/\n  a.md")
+    == "# Ours\r\n/old/ /my%20guide/a.md\r\n/c.md   /b.md\r\n/a.md /my%20guide/a.md\r\n"
+}
+
+test "a chain is shortened to one hop" {
+  expect list_after("/x.md /y.md\n/y.md /a.md\n", "") == "/x.md /a.md\n/y.md /a.md\n"
+}
+
+test "an address that has a page has no redirect" {
+  expect list_after("/old.md /a.md\n", "a.md -> old.md") == "/a.md /old.md\n"
+  expect list_after("/b.md /a.md\n/x.md /b.md\n", "") == "/x.md /b.md\n"
+  expect list_after("", "a.md -> b.md\nb.md -> a.md") == ""
+}
+
+test "a list that can't be made right is refused" {
+  list = "/a\n/x /y\n/y /x\n/z /gone.md\n/z /a.md\n/w https://x.org"
+  expect list_after(list, "") fails Refusal {
+    problems: [
+      "redirects.txt line 1: expected /OLD-ADDRESS /NEW-ADDRESS",
+      "redirects.txt line 5: that address already leads somewhere else",
+      "redirects.txt line 6: expected /OLD-ADDRESS /NEW-ADDRESS",
+      "redirects.txt: /x leads to no page: correct its line, or remove it",
+      "redirects.txt: /y leads to no page: correct its line, or remove it",
+      "redirects.txt: /z leads to no page: correct its line, or remove it",
+    ],
+  }
+
+  expect list_after("", "redirects.txt/\n  a.md") fails Refusal { .. }
+}
+
+test "a link that worked through a redirect keeps its page when another takes that address" {
+  rewrites = plan_for("/old.md /a.md", "b.md -> old.md").rewrites
+  expect rewrites.get(["b.md"])?.utf8_lossy() == "[a](a.md#x) [a](a)"
+}
+
+test "an outline may name a page by an old address" {
+  expect plan_for("/old.md /a.md", "old.md -> a.md").moves.is_empty()
+}
