@@ -4,6 +4,9 @@ import ./addresses { Address, Route }
 
 pub const max_name_bytes = 255  // Common file systems allow no more.
 
+// This only exists while files are being moved.
+pub const work_folder = ".docmove-work"
+
 pub const page_extensions: List<Text> = ["md", "markdown"]
 
 const picture_extensions: List<Text> = [
@@ -19,7 +22,7 @@ pub data Tree {
   home: Address = [],  // the folder's own absolute path
 }
 
-pub fn is_skipped(name: Str) -> Bool { name is ".git" | "node_modules" }
+pub fn is_skipped(name: Str) -> Bool { name is ".git" | "node_modules" or name == work_folder }
 
 pub fn extension_of(name: Str) -> Text {
   (_, some(extension)) = name.cut_last('.') else return ""
