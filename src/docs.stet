@@ -32,4 +32,9 @@ pub fn read(folder: io.Folder, home: Address) -> Docs {
   docs
 }
 
+// Returns what a file held, if it's a page or the list of redirects.
+pub fn Docs.text_of(self, file: Address) -> List<u8>? {
+  if file == [redirects.file_name] { copy @redirect_list.bytes } else { @pages.get(file) }
+}
+
 fn is_skipped(path: Str) -> Bool { tree.is_skipped(addresses.name_of(addresses.parse(path))) }

@@ -64,8 +64,10 @@ pub fn apply(folder: io.Folder, change: Change) {
 // Undoes or finishes a change that was interrupted.
 pub fn recover(folder: io.Folder) -> Recovery {
   {
+    // The last run may have died before its last step was durable, so what we act on is synced.
+    folder.sync()
     if not folder.exists(work_folder) { return :none_needed }
-    folder.sync(work_folder)  // The last run may have died before its journal's name was durable.
+    folder.sync(work_folder)
     if folder.exists(finish_journal) {
       finish(folder, json.decode<Journal>(folder.read(finish_journal)))
       return :finished

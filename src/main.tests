@@ -1,5 +1,7 @@
 // These tests run the real main on a simulated machine.
-import server/scenarios { CommandResult, run_command }
+import server/scenarios {
+  CommandResult, check_concurrent, main_host, read_file, run_command, write_file,
+}
 
 fn with_files(files: [(Str, [u8])], scene: fn()) {
   scenarios.run(main, autostart: false, files: files, scene)
@@ -26,6 +28,7 @@ test "the preview shows moves and changed lines together" with scenarios {
       note: b.md:2: x.md reaches no file, and is left as it is
       note: c.md isn't in the outline, and stays
       1 file to move, 3 to edit.
+      Nothing was changed. To do this, add --apply.
 
       """
   })
@@ -38,5 +41,78 @@ test "a bad outline exits with 1, and a missing file with 2" with scenarios {
     expect run_command("docs x")
       == CommandResult { exit_code: 2, stderr: "docmove: \"x\": no such file or folder\n" }
     expect run_command("--help").stdout.contains("usage")
+  })
+}
+
+fn with_example(scene: fn()) {
+  files: List<(Str, [u8])> = [
+    ("outline", "guide/\n  old/a.md\n"),
+    ("another", "b.md -> c.md\n"),
+    ("docs/old/a.md", "![](p.png) [b](../b.md#x)"),
+    ("docs/old/p.png", "P"),
+    ("docs/b.md", "[a](old/a.md)"),
+  ]
+  with_files(files, scene)
+}
+
+fn docs_on_disk() -> List<Text> {
+  main_host()
+    .edit_disk(disk => disk.files.map((path, text) => "{path}: {text.utf8_lossy()}"))
+    .filter(file => file.starts_with("docs/"))
+    .sorted()
+}
+
+const example_after: List<Text> = [
+  "docs/b.md: [a](guide/a.md)",
+  "docs/guide/a.md: ![](p.png) [b](../b.md#x)",
+  "docs/guide/p.png: P",
+  "docs/redirects.txt: /old/a.md /guide/a.md\n",
+]
+
+test "applying does what the preview showed, and a second run has nothing to do" with scenarios {
+  with_example(() => {
+    before = docs_on_disk()
+    shown = run_command("docs outline").stdout
+    expect docs_on_disk() == before
+    expect run_command("docs outline --apply") == CommandResult {
+      stdout: shown.replace("Nothing was changed. To do this, add --apply", "Done"),
+    }
+
+    expect docs_on_disk() == example_after
+    expect run_command("docs outline --apply").stdout.ends_with("0 files to move, 0 to edit.\n")
+    expect docs_on_disk() == example_after
+  })
+}
+
+test "whatever fails, running it again completes the move" with scenarios {
+  with_example(() => {
+    simulate(() => { _ = run_command("docs outline --apply") })
+    expect run_command("docs outline --apply").exit_code == 0
+    expect docs_on_disk() == example_after
+  })
+}
+
+test "two runs at once act as if one ran after the other" with scenarios {
+  with_example(
+    () => check_concurrent("docs outline --apply", each("docs another --apply", "docs another"))
+  )
+}
+
+test "a preview doesn't describe a move that's half made" with scenarios {
+  with_example(() => {
+    write_file("docs/.docmove-work/new-0", "")
+    expect run_command("docs outline") == CommandResult {
+      exit_code: 1,
+      stderr: "docmove: an earlier move was interrupted: run with --apply to complete it\n",
+    }
+  })
+}
+
+test "a damaged journal exits with 3, and keeps its files" with scenarios {
+  with_example(() => {
+    write_file("docs/.docmove-work/finish.json", "?")
+    write_file("docs/.docmove-work/old-0", "text")
+    expect run_command("docs outline --apply").exit_code == 3
+    expect read_file("docs/.docmove-work/old-0") == "text"
   })
 }

@@ -19,11 +19,19 @@ expect_text() {
 }
 
 mkdir docs
-echo '# Install' > docs/install.md
+touch docs/logo.txt
+echo '[logo](../docs/logo.txt)' > docs/install.md
 printf 'guide/\n  install.md\n' > outline
 
 expect_exit 0 "$PROGRAM" docs outline
 expect_text out 'move install.md -> guide/install.md'
+
+chmod 640 docs/install.md
+expect_exit 0 "$PROGRAM" docs outline --apply
+expect_text docs/guide/install.md '(../logo.txt)'
+expect_text docs/redirects.txt '/install.md /guide/install.md'
+test "$(ls -A docs | tr '\n' ' ')" = 'guide logo.txt redirects.txt '
+test "$(stat -c %a docs/guide/install.md)" = 640
 
 expect_exit 2 "$PROGRAM" missing outline
 expect_text err 'no such file or folder'

@@ -1,0 +1,14 @@
+import ./helpers { docs_of }
+
+test "emptied folders go, deepest first, unless a page links to one" {
+  before = docs_of([("a/b/x.md", ""), ("c/y.md", ""), ("z.md", "[all](c/)")])
+  planned = make(before, "a/b/x.md\nc/y.md\nz.md")
+  expect planned.change(before).emptied_folders == ["a/b", "a"]
+  expect planned.notes == ["z.md links to the folder c, which will be empty"]
+}
+
+test "the writer is told when an address passes to another page" {
+  before = docs_of([("index.md", ""), ("new.md", "")])
+  expect make(before, "index.md -> old.md\nnew.md -> index.md").notes
+    == ["index.md will be a different page, so that address has no redirect"]
+}
