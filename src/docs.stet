@@ -1,13 +1,17 @@
 // Reads the documentation folder into memory.
+import file_details
 import io
+import system
 import ./addresses { Address }
 import ./redirects
+import ./symlinks { Symlinks }
 import ./tree { Tree }
 
 pub data Docs {
   tree: Tree = Tree {},
   pages: Map<Address, List<u8>> = Map(),
   redirect_list: Text = "",
+  symlinks: Symlinks = Map(),
 }
 
 // `home` is the folder's absolute path.
@@ -24,6 +28,11 @@ pub fn read(folder: io.Folder, home: Address) -> Docs {
 
     docs.tree.add(address, kind)
     if kind is :page { docs.pages[address] = folder.read(entry.name) }
+    if entry.stat.kind is :link {
+      docs.symlinks[address] =
+        system.decode_file_name(file_details.link_target_in(folder, entry.name))
+    }
+
     if kind is :other_file and entry.name == redirects.file_name {
       docs.redirect_list = folder.read_text(entry.name)
     }

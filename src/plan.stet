@@ -8,6 +8,7 @@ import ./pages { Page }
 import ./pictures
 import ./redirects
 import ./site { Site }
+import ./symlinks
 import ./tree { Tree }
 
 pub data Plan {
@@ -28,7 +29,13 @@ pub fn make(docs: Docs, outline_text: Str) -> Plan {
   var moved = copy page_moves
   for from, to in pictures.place(all_pages, page_moves, docs.tree) { moved[from] = to }
 
+  symlinks.check_none_break(docs.symlinks, moved, docs.tree)
+
   var notes = List<Text>()
+  for symlink, _ in docs.symlinks {
+    notes.push("{addresses.text(symlink)} is a symbolic link, so any page behind it isn't read")
+  }
+
   var tree_after = moves.tree_after(moved, docs.tree)
   keep_linked_folders(all_pages, docs.tree, edit tree_after, edit notes)
   after = Site(tree_after)

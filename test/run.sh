@@ -26,6 +26,11 @@ printf 'guide/\n  install.md\n' > outline
 expect_exit 0 "$PROGRAM" docs outline
 expect_text out 'move install.md -> guide/install.md'
 
+ln -s "$PWD/docs/install.md" docs/latest.md
+expect_exit 1 "$PROGRAM" docs outline --apply
+expect_text err 'the symbolic link latest.md leads to it'
+rm docs/latest.md
+
 chmod 640 docs/install.md
 expect_exit 0 "$PROGRAM" docs outline --apply
 expect_text docs/guide/install.md '(../logo.txt)'

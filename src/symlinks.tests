@@ -1,0 +1,22 @@
+import ./helpers { docs_of }
+import ./plan
+import ./problems { Refusal }
+
+fn plan_with_symlink_to(path: Str) -> plan.Plan {
+  var before = docs_of([("v2/a.md", ""), ("b.md", "")])
+  before.tree.add(["x", "latest"], :opaque)
+  before.symlinks[["x", "latest"]] = path
+  plan.make(before, "v2/a.md\nb.md")
+}
+
+test "a file can't move away from a symbolic link to it, or to a folder above it" {
+  path = each("../v2/a.md", "../v2/", "/repo/docs/v2", "../../docs/v2", "../..")
+  expect plan_with_symlink_to(path) fails Refusal {
+    problems: ["v2/a.md can't move, as the symbolic link x/latest leads to it"],
+  }
+}
+
+test "other symbolic links are only noted" {
+  expect plan_with_symlink_to(each("../b.md", "../../v2", "/v2/a.md")).notes
+    == ["x/latest is a symbolic link, so any page behind it isn't read"]
+}
