@@ -3,6 +3,7 @@ import file_details
 import io
 import system
 import ./addresses { Address }
+import ./mentions
 import ./redirects
 import ./symlinks { Symlinks }
 import ./tree { Tree }
@@ -11,6 +12,7 @@ pub data Docs {
   tree: Tree = Tree {},
   pages: Map<Address, List<u8>> = Map(),
   redirect_list: Text = "",
+  other_texts: Map<Address, List<u8>> = Map(),  // These are searched, but never changed.
   symlinks: Symlinks = Map(),
 }
 
@@ -35,6 +37,8 @@ pub fn read(folder: io.Folder, home: Address) -> Docs {
 
     if kind is :other_file and entry.name == redirects.file_name {
       docs.redirect_list = folder.read_text(entry.name)
+    } else if kind is :other_file and mentions.is_worth_searching(entry.name) {
+      docs.other_texts[address] = folder.read(entry.name)
     }
   }
 

@@ -13,6 +13,7 @@ pub fn docs_of(files: [(Str, Str)]) -> Docs {
     built.tree.add(address, kind)
     if kind is :page { built.pages[address] = copy contents.bytes }
     if path == "redirects.txt" { built.redirect_list = contents }
+    if path.ends_with(".yml") { built.other_texts[address] = copy contents.bytes }
   }
 
   built

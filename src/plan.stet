@@ -2,6 +2,7 @@
 import ./addresses { Address }
 import ./docs { Docs }
 import ./journal { Change, FileChange }
+import ./mentions
 import ./moves { Moves }
 import ./outline
 import ./pages { Page }
@@ -54,6 +55,15 @@ pub fn make(docs: Docs, outline_text: Str) -> Plan {
     name = addresses.text(page.address)
     if not places.has(page.address) { notes.push("{name} isn't in the outline, and stays") }
     notes.append(page.notes_on_broken_links())
+    targets = page.links.map(each_link => each_link.link.span)
+    notes.append(mentions.notes_on(page.address, page.text, targets, moved, docs.tree))
+  }
+
+  for file, text in docs.other_texts {
+    is_outline = text == outline_text.bytes
+    if not is_outline {
+      notes.append(mentions.notes_on(file, text, [], moved, docs.tree))
+    }
   }
 
   for from, to in page_moves {
