@@ -2,8 +2,8 @@
 import ./addresses { Address }
 import ./docs { Docs }
 import ./journal { Change, FileChange }
-import ./mentions
 import ./moves { Moves }
+import ./notes
 import ./outline
 import ./pages { Page }
 import ./pictures
@@ -32,14 +32,11 @@ pub fn make(docs: Docs, outline_text: Str) -> Plan {
 
   symlinks.check_none_break(docs.symlinks, moved, docs.tree)
 
-  var notes = List<Text>()
-  for symlink, _ in docs.symlinks {
-    notes.push("{addresses.text(symlink)} is a symbolic link, so any page behind it isn't read")
-  }
-
   var tree_after = moves.tree_after(moved, docs.tree)
-  keep_linked_folders(all_pages, docs.tree, edit tree_after, edit notes)
+  kept_folders = linked_folders_left_empty(all_pages, docs.tree, tree_after)
+  for folder, _ in kept_folders { tree_after.add(folder, :folder) }
   after = Site(tree_after)
+
   var rewrites = Map<Address, List<u8>>()
   for page in all_pages {
     text = page.repaired(moved, after)
@@ -51,47 +48,34 @@ pub fn make(docs: Docs, outline_text: Str) -> Plan {
   list = redirects.write(docs.redirect_list, later)
   if list != docs.redirect_list { rewrites[[redirects.file_name]] = list.into_bytes() }
 
-  for page in all_pages {
-    name = addresses.text(page.address)
-    if not places.has(page.address) { notes.push("{name} isn't in the outline, and stays") }
-    notes.append(page.notes_on_broken_links())
-    targets = page.links.map(each_link => each_link.link.span)
-    notes.append(mentions.notes_on(page.address, page.text, targets, moved, docs.tree))
-  }
-
-  for file, text in docs.other_texts {
-    is_outline = text == outline_text.bytes
-    if not is_outline {
-      notes.append(mentions.notes_on(file, text, [], moved, docs.tree))
-    }
-  }
-
-  for from, to in page_moves {
-    if page_moves.has(to) or (earlier.get(to) is some(page) and page != from) {
-      notes.push("{addresses.text(to)} will be a different page, so that address has no redirect")
-    }
-  }
-
-  emptied_folders = docs.tree.entries.filter_map((address, kind) => {
-    if kind is :folder and not after.tree.entries.has(address) { copy address } else { none }
-  })
-
-  Plan { moves: moved, rewrites, emptied_folders, notes }
+  all_notes = all_pages.flat_map(page => notes.on_page(page, places, moved, docs))
+    + notes.on_other_files(docs, moved, outline_text)
+    + notes.on_reused_addresses(page_moves, earlier)
+    + kept_folders.map((folder, page) => notes.on_kept_folder(folder, page))
+  emptied_folders =
+    docs.tree.entries.keys().filter(address => is_gone_folder(address, docs.tree, after.tree))
+  Plan { moves: moved, rewrites, emptied_folders, notes: all_notes }
 }
 
-// A link to a folder with no index page has nothing to follow, so that folder stays.
-fn keep_linked_folders(all_pages: [Page], before: Tree, edit after: Tree, edit notes: List<Text>) {
-  var kept = Set<Address>()
+fn is_gone_folder(address: Address, before: Tree, after: Tree) -> Bool {
+  before.entries.get(address) is some(:folder) and not after.entries.has(address)
+}
+
+// A link to a folder with no index page has nothing to follow, so that folder has to stay. Returns
+// each such folder, with a page that links to it.
+fn linked_folders_left_empty(
+  all_pages: [Page],
+  before: Tree,
+  after: Tree,
+) -> Map<Address, Address> {
+  var folders = Map<Address, Address>()
   for page in all_pages {
     for place in page.places_reached() {
-      if before.entries.get(place) is not some(:folder) or after.entries.has(place) { continue }
-      kept.add(place)
-      folder = addresses.text(place)
-      notes.push("{addresses.text(page.address)} links to the folder {folder}, which will be empty")
+      if is_gone_folder(place, before, after) { folders[place] = page.address }
     }
   }
 
-  for folder in kept { after.add(folder, :folder) }
+  folders
 }
 
 pub fn Plan.is_empty(self) -> Bool { @moves.is_empty() and @rewrites.is_empty() }
