@@ -13,3 +13,29 @@
 4. Each picture ends up beside its only user, or in the nearest folder that its users share.
 5. No file is lost or overwritten, even if the command is stopped halfway.
 6. A preview changes nothing, and shows just what applying would do.
+
+## Other rules
+- A page is a `.md` or `.markdown` file. It's read as CommonMark, with GitHub's tables and
+  footnotes, front matter, and MkDocs's admonitions. It may be in any encoding that extends ASCII,
+  and one in UTF-16 is refused.
+- `.git` and `node_modules` aren't read.
+- A picture is known by its extension. Any link to it is a use, and one with no users stays.
+  Pictures are placed even if their users don't move. Other files never move.
+- A picture whose name is taken in its new folder becomes `name-2.png`, and so on. A page whose
+  address is taken is refused. Names that differ only by case count as the same.
+- A link that still works is left as it's written, and so is one that was broken.
+- A link that leads out of DOCS is taken to work, and goes on naming the same place.
+- A link that only worked through a redirect, or on a disk that ignores case, is rewritten to name
+  the file exactly.
+- A link that begins with `/` starts at DOCS, or failing that at a folder above it.
+- A folder's index page is `index.md`, `_index.md`, `README.md` or `readme.md`, in that order.
+- A folder that the moves empty is removed, unless a page links to it.
+- Symbolic links aren't followed or changed. A move is refused if one leads to the file, or to a
+  folder above it.
+- A redirect that leads to no page, loops or contradicts another is refused, for the writer to
+  correct. One from an address that has a page is dropped.
+- An outline may name a page by an old address, so applying it twice does nothing more. The
+  exception is one that gives a page another's address: a second run is refused, or if the pages
+  just trade places, trades them back.
+- After an interruption, `--apply` either finishes that move and stops, or undoes it and starts
+  again. A preview is refused until then.

@@ -1,0 +1,3 @@
+# Widgets
+
+[Install it](setup/install.md), and then take [the tutorial](misc/tutorial-v2.md).
