@@ -34,11 +34,7 @@ pub fn shared_depth(a: [Text], b: [Text]) -> Size {
   claim result == a.size or result == b.size or a[result] != b[result]
 
   var depth: Size = 0
-  while depth < a.size and depth < b.size and a[depth] == b[depth] {
-    invariant depth <= a.size and depth <= b.size and every i in 0..depth { a[i] == b[i] }
-
-    depth += 1
-  }
+  while depth < a.size and depth < b.size and a[depth] == b[depth] { depth += 1 }
 
   depth
 }

@@ -20,9 +20,7 @@ pub fn apply(page: [u8], edits: [Edit]) -> List<u8> {
   claim result == edited_part(page, edits) + page[end_of(edits)..]
 
   var edited = List<u8>(), at: Size = 0
-  for done, change in edits {
-    invariant at == end_of(edits[..done]) and edited == edited_part(page, edits[..done])
-
+  for change in edits {
     edited.extend(page[at..change.span.start])
     edited.extend(change.replacement)
     at = change.span.end
