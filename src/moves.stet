@@ -13,6 +13,10 @@ pub fn address_after(moves: Moves, file: Address) -> Address { moves.get(file) e
 // Returns where each page that the outline lists belongs, even if it's there already. A page may
 // be listed by an old address, so an outline stays good once it has been applied.
 pub fn places_in_outline(entries: [Entry], before: Tree, earlier: Redirects) -> Moves {
+  claim if succeeds {
+    every page, _ in result { before.is_page(page) }
+  }
+
   var places = Moves(), problems = List<Text>()
   for entry in entries {
     page = earlier.get(entry.from) else entry.from
@@ -32,6 +36,15 @@ pub fn places_in_outline(entries: [Entry], before: Tree, earlier: Redirects) -> 
 
 // Refuses if a page would land on something else, even one whose name differs only by its case.
 pub fn of_pages(places: Moves, before: Tree) -> Moves {
+  // Just the pages that aren't in their places move, and they move to those places.
+  claim if succeeds {
+    every from, to in result { from != to and places.get(from) == to }
+  }
+
+  claim if succeeds {
+    every from, to in places { from == to or result.has(from) }
+  }
+
   var moves = copy places, problems = List<Text>()
   moves.retain((from, to) => from != to)
 

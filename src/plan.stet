@@ -20,6 +20,11 @@ pub data Plan {
 }
 
 pub fn make(docs: Docs, outline_text: Str) -> Plan {
+  // Each new redirect is from the address of a page, and never from a picture's.
+  claim before redirects.updated(_, moved_pages, _) {
+    every from, _ in moved_pages { docs.tree.is_page(from) }
+  }
+
   earlier = redirects.read(docs.redirect_list, docs.tree)
   places = moves.places_in_outline(outline.parse(outline_text), docs.tree, earlier)
   before = Site(docs.tree, earlier)

@@ -14,17 +14,37 @@ pub type Redirects = Map<Address, Address>
 
 data Redirect { from: Address, to: Address }
 
+spec fn redirects_from(line: Str, address: Address) -> Bool {
+  parse_line(line) is some(redirect) and redirect.from == address
+}
+
 // Follows each redirect to its end. One from the address of a live page is left out, since the
 // page is there again.
 pub fn read(list: Str, before: Tree) -> Redirects {
+  claim if succeeds {
+    every from, to in result { before.is_page(to) and not before.is_page(from) }
+  }
+
+  // None is made up.
+  claim if succeeds {
+    every from, _ in result {
+      any line in list.lines() { redirects_from(line, from) }
+    }
+  }
+
   var hops = Redirects(), problems = List<Text>()
   for index, line in list.lines() {
+    invariant every from, _ in hops {
+      any listed in list.lines() { redirects_from(listed, from) }
+    }
+
     if is_comment(line) { continue }
     redirect = parse_line(line) else {
       problems.push("{file_name} line {index + 1}: expected /OLD-ADDRESS /NEW-ADDRESS")
       continue
     }
 
+    prove redirects_from(line, redirect.from)
     if hops.get_or_insert(redirect.from, redirect.to) != redirect.to {
       problems.push("{file_name} line {index + 1}: that address already leads somewhere else")
     }
@@ -32,6 +52,8 @@ pub fn read(list: Str, before: Tree) -> Redirects {
 
   var direct = Redirects()
   for from, _ in hops {
+    invariant every address, _ in direct { hops.has(address) }
+
     if before.is_page(from) { continue }
     if page_at_end(from, hops, before) is some(page) {
       direct[from] = page
@@ -68,6 +90,9 @@ pub fn updated(earlier: Redirects, page_moves: Moves, live: Set<Address>) -> Red
   claim every from, to in earlier {
     live.has(from) or page_moves.has(from) or result.get(from) == address_after(page_moves, to)
   }
+
+  // There are no others: each is from an address that a page has just left, or that had one.
+  claim every from, _ in result { page_moves.has(from) or earlier.has(from) }
 
   var all = Redirects()
   for from, to in earlier {

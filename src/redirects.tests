@@ -49,3 +49,49 @@ test "a link that worked through a redirect keeps its page when another takes th
 test "an outline may name a page by an old address" {
   expect plan_for("/old.md /a.md", "old.md -> a.md").moves.is_empty()
 }
+
+// With so few, the lines often share an address, chain and loop. The last three are pages.
+const odd_addresses: List<Text> = ["old", "o d/#1.md", "100%.md", "a.md", "x/é (1).md", "a?&b.md"]
+
+type Pick = Int where 0 <= it < 6
+
+fn picked(pick: Pick) -> Address { addresses.parse(odd_addresses[pick]) }
+
+// Follows the first line from each address, for more steps than a chain can have.
+fn end_of_chain(from: Pick, hops: [(Pick, Pick)]) -> Pick? {
+  var at = from
+  for _ in odd_addresses {
+    if at < 3 { at = (try hops.first_where(hop => hop.0 == at)).1 }
+  }
+
+  if at < 3 { none } else { at }
+}
+
+test "a list is read as its chains lead, and written with just the redirects given" (
+  first_hops: [Pick?; 6],
+  later_pages: [Pick?; 3],
+) {
+  var hops = List<(Pick, Pick)>(), later = Redirects()
+  for from, hop in first_hops {
+    if hop is some(to) { hops.push((from, to)) }
+  }
+
+  for from, page in later_pages {
+    if page is some(to) { later[picked(from)] = picked(3 + to % 3) }
+  }
+
+  pages = helpers.tree_of(odd_addresses[3..].map(path => path[..]))
+  list = hops.map(((from, to)) => "# note\n{spell(picked(from))}\t{spell(picked(to))}\n").join("")
+  ends = hops.filter(hop => hop.0 < 3).map(((from, _)) => (from, end_of_chain(from, hops)))
+  if ends.any(end => end.1 is none) {
+    expect read(list, pages) fails Refusal { .. }
+  } else {
+    expect read(list, pages)
+      == Map.of(ends, ((from, end)) => (picked(from), picked(end else panic("it has an end"))))
+  }
+
+  written = write(list, later)
+  expect read(written, pages) == later
+  expect written.lines().count(line => line == "# note") == hops.size
+  expect written.lines().size == hops.size + later.size
+}
