@@ -48,12 +48,14 @@ pub fn of_pages(places: Moves, before: Tree) -> Moves {
   var moves = copy places, problems = List<Text>()
   moves.retain((from, to) => from != to)
 
-  var files = Map<Text, Address>(), folders = Set<Text>()
+  var files = Map<Text, Address>(), folders = Set<Text>(), blockers = Map<Text, Address>()
   for address, kind in before.entries {
+    key = tree.loose_key(address)
     if kind is :folder {
-      folders.add(tree.loose_key(address))
-    } else if not moves.has(address) {
-      files[tree.loose_key(address)] = address
+      folders.add(key)
+    } else {
+      blockers[key] = address
+      if not moves.has(address) { files[key] = address }
     }
   }
 
@@ -68,7 +70,7 @@ pub fn of_pages(places: Moves, before: Tree) -> Moves {
       problems.push("{move}: {addresses.text(other)} would be there too")
     } else if folders.has(key) {
       problems.push("{move}: that's a folder")
-    } else if blocker_above(to, before) is some(blocker) {
+    } else if blocker_above(to, blockers, before) is some(blocker) {
       problems.push("{move}: {addresses.text(blocker)} isn't a plain folder")
     }
 
@@ -79,12 +81,12 @@ pub fn of_pages(places: Moves, before: Tree) -> Moves {
   moves
 }
 
-// Finds a file or a link that's where one of this address's folders has to be.
-fn blocker_above(address: Address, before: Tree) -> Address? {
+// Finds a file or a link that's where one of this address's folders has to be. `blockers` has them
+// all, by their loose keys.
+fn blocker_above(address: Address, blockers: Map<Text, Address>, before: Tree) -> Address? {
   for depth in 1..address.size {
-    if before.entries.get(address[..depth]) is some(kind) and kind is not :folder {
-      return copy address[..depth]
-    }
+    if before.entries.get(address[..depth]) is some(:folder) { continue }
+    if blockers.get(tree.loose_key(address[..depth])) is some(blocker) { return blocker }
   }
 
   none

@@ -37,3 +37,10 @@ test "a page never lands on something else" {
   expect outcome("LICENSE/\n  a.md")
     == ["a.md can't move to LICENSE/a.md: LICENSE isn't a plain folder"]
 }
+
+test "a new folder can't differ from a file only by its case, but one that's there can" {
+  expect outcome("license/\n  a.md")
+    == ["a.md can't move to license/a.md: LICENSE isn't a plain folder"]
+  places = Map.of_pairs([(addresses.parse("a.md"), addresses.parse("build/a.md"))])
+  expect of_pages(places, tree_of(["a.md", "BUILD", "build/b.md"])) == places
+}

@@ -48,8 +48,16 @@ pub fn place(all_pages: [Page], page_moves: Moves, before: Tree) -> Moves {
   }
 
   var taken = Set<Text>()
-  for address, kind in moves.tree_after(page_moves, before).entries {
-    if kind is not :picture or not wanted.has(address) { taken.add(tree.loose_key(address)) }
+  for address, _ in before.entries {
+    // Even a folder that the moves empty keeps its name taken, since a page may link to it.
+    if not page_moves.has(address) and not wanted.has(address) {
+      taken.add(tree.loose_key(address))
+    }
+  }
+
+  for _, to in page_moves {
+    for depth in 1..to.size { taken.add(tree.loose_key(to[..depth])) }
+    taken.add(tree.loose_key(to))
   }
 
   // Those that can keep their names go first, so that no numbered name displaces one.

@@ -40,6 +40,12 @@ test "pictures with the same name are numbered" {
   expect picture_moves(files, "") == ["x/p.png p-3.png", "y/P.png P-4.png", "z/p-2.png p-2.png"]
 }
 
+test "a picture doesn't take the name of a folder, whether it's emptied or new" {
+  files = [("p.png/a.md", "![](../img/p.png)"), ("b.md", ""), ("img/p.png", "")]
+  expect picture_moves(files, "p.png/a.md") == ["img/p.png p-2.png"]
+  expect picture_moves(files, "p.png/a.md\nP-2.png/\n  b.md") == ["img/p.png p-3.png"]
+}
+
 test "a numbered name isn't too long for the disk" {
   expect numbered(["{"x".repeat(251)}.png"], 2) == ["{"x".repeat(249)}-2.png"]
 }
