@@ -3,12 +3,26 @@ import ./addresses { Address }
 import ./outline { Entry }
 import ./problems { refuse_if_any }
 import ./redirects { Redirects }
-import ./tree { Tree }
+import ./tree { Tree, loose_key }
 
 // The new address of each file that moves, by its old one.
 pub type Moves = Map<Address, Address>
 
 pub fn address_after(moves: Moves, file: Address) -> Address { moves.get(file) else file }
+
+// No two of these get the same address, even on a disk that ignores case.
+pub spec fn are_distinct(moves: Moves) -> Bool {
+  every file, to in moves {
+    every other, its_to in moves { other == file or loose_key(its_to) != loose_key(to) }
+  }
+}
+
+// Nor does one land on anything that stays.
+pub spec fn land_apart(moves: Moves, before: Tree) -> Bool {
+  are_distinct(moves) and every _, to in moves {
+    every other, _ in before.entries { moves.has(other) or loose_key(other) != loose_key(to) }
+  }
+}
 
 // Returns where each page that the outline lists belongs, even if it's there already. A page may
 // be listed by an old address, so an outline stays good once it has been applied.
@@ -45,12 +59,21 @@ pub fn of_pages(places: Moves, before: Tree) -> Moves {
     every from, to in places { from == to or result.has(from) }
   }
 
+  claim if succeeds { land_apart(result, before) }
+
   var moves = copy places, problems = List<Text>()
   moves.retain((from, to) => from != to)
 
   var files = Map<Text, Address>(), folders = Set<Text>(), blockers = Map<Text, Address>()
   for address, kind in before.entries {
-    key = tree.loose_key(address)
+    invariant every other, _ in before.entries {
+      _rest.has(other)
+        or moves.has(other)
+        or files.has(loose_key(other))
+        or folders.has(loose_key(other))
+    }
+
+    key = loose_key(address)
     if kind is :folder {
       folders.add(key)
     } else {
@@ -60,11 +83,26 @@ pub fn of_pages(places: Moves, before: Tree) -> Moves {
   }
 
   for _, to in moves {
-    for depth in 1..to.size { folders.add(tree.loose_key(to[..depth])) }
+    for depth in 1..to.size { folders.add(loose_key(to[..depth])) }
+  }
+
+  spec staying = files
+  prove every other, _ in before.entries {
+    moves.has(other) or staying.has(loose_key(other)) or folders.has(loose_key(other))
   }
 
   for from, to in moves {
-    key = tree.loose_key(to)
+    invariant every taken, _ in staying { files.has(taken) }
+    invariant if problems.is_empty() {
+      every page, its_to in moves {
+        _rest.has(page)
+          or (files.get(loose_key(its_to)) == page
+            and not staying.has(loose_key(its_to))
+            and not folders.has(loose_key(its_to)))
+      }
+    }
+
+    key = loose_key(to)
     move = "{addresses.text(from)} can't move to {addresses.text(to)}"
     if files.get(key) is some(other) {
       problems.push("{move}: {addresses.text(other)} would be there too")
@@ -86,10 +124,20 @@ pub fn of_pages(places: Moves, before: Tree) -> Moves {
 fn blocker_above(address: Address, blockers: Map<Text, Address>, before: Tree) -> Address? {
   for depth in 1..address.size {
     if before.entries.get(address[..depth]) is some(:folder) { continue }
-    if blockers.get(tree.loose_key(address[..depth])) is some(blocker) { return blocker }
+    if blockers.get(loose_key(address[..depth])) is some(blocker) { return blocker }
   }
 
   none
+}
+
+pub fn combined(first: Moves, second: Moves) -> Moves {
+  claim every file, to in result { first.get(file) == to or second.get(file) == to }
+  claim every file, _ in first { result.has(file) }
+  claim every file, _ in second { result.has(file) }
+
+  var all = copy first
+  for from, to in second { all[from] = to }
+  all
 }
 
 // A folder that the moves leave empty is gone afterward.

@@ -1,8 +1,8 @@
 // Places each picture by the pages that use it.
 import ./addresses { Address, folder_of, holds, name_of }
-import ./moves { Moves }
+import ./moves { Moves, are_distinct }
 import ./pages { Page }
-import ./tree { Tree }
+import ./tree { Tree, loose_key }
 
 // Returns the deepest folder that holds all of these.
 fn nearest_shared(folders: [Address]) -> Address {
@@ -26,6 +26,8 @@ fn folders_of_users(
   page_moves: Moves,
   before: Tree,
 ) -> Map<Address, List<Address>> {
+  claim every picture, _ in result { before.entries.get(picture) is some(:picture) }
+
   var folders = Map<Address, List<Address>>()
   for page in all_pages {
     address = moves.address_after(page_moves, page.address)
@@ -41,44 +43,102 @@ fn folders_of_users(
 
 // A picture that no page uses stays. One whose name is taken in its new folder gets a number.
 pub fn place(all_pages: [Page], page_moves: Moves, before: Tree) -> Moves {
+  claim every picture, _ in result { before.entries.get(picture) is some(:picture) }
+
+  // No picture lands on another, on a page that moves or on anything that stays.
+  claim are_distinct(result)
+
+  claim every _, to in result {
+    every _, page in page_moves { loose_key(page) != loose_key(to) }
+  }
+
+  claim every _, to in result {
+    every other, _ in before.entries {
+      page_moves.has(other) or result.has(other) or loose_key(other) != loose_key(to)
+    }
+  }
+
   var wanted = Moves()
   for picture, folders in folders_of_users(all_pages, page_moves, before) {
     folder = nearest_shared(folders)
     if folder != folder_of(picture) { wanted[picture] = folder + ["{name_of(picture)}"] }
   }
 
+  with_free_names(wanted, keys_taken(wanted, page_moves, before))
+}
+
+// Even a folder that the moves empty keeps its name taken, since a page may link to it.
+fn keys_taken(leaving: Moves, page_moves: Moves, before: Tree) -> Set<Text> {
+  claim every address, _ in before.entries {
+    page_moves.has(address) or leaving.has(address) or result.has(loose_key(address))
+  }
+
+  claim every _, to in page_moves { result.has(loose_key(to)) }
+
   var taken = Set<Text>()
   for address, _ in before.entries {
-    // Even a folder that the moves empty keeps its name taken, since a page may link to it.
-    if not page_moves.has(address) and not wanted.has(address) {
-      taken.add(tree.loose_key(address))
-    }
+    if not page_moves.has(address) and not leaving.has(address) { taken.add(loose_key(address)) }
   }
 
   for _, to in page_moves {
-    for depth in 1..to.size { taken.add(tree.loose_key(to[..depth])) }
-    taken.add(tree.loose_key(to))
+    for depth in 1..to.size { taken.add(loose_key(to[..depth])) }
+    taken.add(loose_key(to))
   }
+
+  taken
+}
+
+fn with_free_names(wanted: Moves, take taken: Set<Text>) -> Moves {
+  // Each goes to the folder that was wanted, with a name that's free and that no other gets.
+  claim every picture, _ in wanted { result.has(picture) }
+  claim every picture, to in result {
+    wanted.get(picture) is some(wish) and is_beside(to, wish) and not (old taken).has(loose_key(to))
+  }
+
+  claim are_distinct(result)
 
   // Those that can keep their names go first, so that no numbered name displaces one.
   var placed = Moves(), last_numbers = Map<Text, Int>()
   for picture, to in wanted {
-    if taken.add(tree.loose_key(to)) { placed[picture] = to }
+    invariant is_allotted(placed, wanted, old taken, taken)
+
+    if taken.add(loose_key(to)) { placed[picture] = to }
   }
 
   for picture, to in wanted {
-    edit number = last_numbers.get_or_insert(tree.loose_key(to), 1)
+    invariant is_allotted(placed, wanted, old taken, taken)
+
+    edit number = last_numbers.get_or_insert(loose_key(to), 1)
     while not placed.has(picture) {
+      invariant is_allotted(placed, wanted, old taken, taken)
+
       number += 1
       candidate = numbered(to, number)
-      if taken.add(tree.loose_key(candidate)) { placed[picture] = candidate }
+      if taken.add(loose_key(candidate)) { placed[picture] = candidate }
     }
   }
 
   placed
 }
 
+spec fn is_allotted(placed: Moves, wanted: Moves, at_first: Set<Text>, taken: Set<Text>) -> Bool {
+  are_distinct(placed)
+    and (every key in at_first { taken.has(key) })
+    and every picture, to in placed {
+      wanted.get(picture) is some(wish)
+        and is_beside(to, wish)
+        and taken.has(loose_key(to))
+        and not at_first.has(loose_key(to))
+    }
+}
+
+spec fn is_beside(a: Address, b: Address) -> Bool {
+  a.size == b.size and every i in 0..a.size - 1 { a[i] == b[i] }
+}
+
 fn numbered(picture: Address, number: Int) -> Address {
+  claim is_beside(result, picture)
+
   (stem, some(extension)) = name_of(picture).cut_last('.') else panic("a picture has an extension")
   ending = "-{number}.{extension}"
   folder_of(picture) + ["{stem.first_bytes(tree.max_name_bytes - ending.size)}{ending}"]

@@ -25,6 +25,8 @@ pub fn make(docs: Docs, outline_text: Str) -> Plan {
     every from, _ in moved_pages { docs.tree.is_page(from) }
   }
 
+  claim if succeeds { moves.land_apart(result.moves, docs.tree) }
+
   earlier = redirects.read(docs.redirect_list, docs.tree)
   places = moves.places_in_outline(outline.parse(outline_text), docs.tree, earlier)
   before = Site(docs.tree, earlier)
@@ -32,9 +34,7 @@ pub fn make(docs: Docs, outline_text: Str) -> Plan {
   for address, text in docs.pages { all_pages.push(pages.read(address, text, before)) }
 
   page_moves = moves.of_pages(places, docs.tree)
-  var moved = copy page_moves
-  for from, to in pictures.place(all_pages, page_moves, docs.tree) { moved[from] = to }
-
+  moved = moves.combined(page_moves, pictures.place(all_pages, page_moves, docs.tree))
   symlinks.check_none_break(docs.symlinks, moved, docs.tree)
 
   var tree_after = moves.tree_after(moved, docs.tree)
