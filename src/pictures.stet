@@ -27,6 +27,7 @@ fn folders_of_users(
   before: Tree,
 ) -> Map<Address, List<Address>> {
   claim every picture, _ in result { before.entries.get(picture) is some(:picture) }
+  claim every _, user_folders in result { user_folders.size > 0 }
 
   var folders = Map<Address, List<Address>>()
   for page in all_pages {
@@ -44,6 +45,13 @@ fn folders_of_users(
 // A picture that no page uses stays. One whose name is taken in its new folder gets a number.
 pub fn place(all_pages: [Page], page_moves: Moves, before: Tree) -> Moves {
   claim every picture, _ in result { before.entries.get(picture) is some(:picture) }
+
+  // Just the pictures that have users are placed, and each ends up in the folder chosen for it.
+  spec users = folders_of_users(all_pages, page_moves, before)
+  claim every picture, _ in result { users.has(picture) }
+  claim every picture, folders in users {
+    is_directly_in(moves.address_after(result, picture), nearest_shared(folders))
+  }
 
   // No picture lands on another, on a page that moves or on anything that stays.
   claim are_distinct(result)
@@ -130,6 +138,10 @@ spec fn is_allotted(placed: Moves, wanted: Moves, at_first: Set<Text>, taken: Se
         and taken.has(loose_key(to))
         and not at_first.has(loose_key(to))
     }
+}
+
+spec fn is_directly_in(file: Address, folder: Address) -> Bool {
+  file.size == folder.size + 1 and holds(folder, file)
 }
 
 spec fn is_beside(a: Address, b: Address) -> Bool {
