@@ -1,5 +1,6 @@
 // Divides a page into the regions that may hold links, and so leaves out its blocks of code.
 import /src/spans { Span }
+import ./inlines
 import ./lines { Fence, HtmlEnd, Line, code_indent }
 
 // Only a paragraph can begin with definitions. A phrase is a heading or a table's cell.
@@ -164,11 +165,12 @@ fn Parser.start_block(edit self, line: Line, depth: Size) -> Bool {
   span = Span { start: line.at, end: line.end() }
   if depth == @containers.size and @leaf is :paragraph(start, header) {
     if lines.is_underline(rest) {
-      @close_leaf()
-      return true
-    }
-
-    if lines.is_table_rule(rest, header.of(@layout.text)) {
+      // Definitions can't be a heading, so below nothing else this line is text or a rule.
+      if not inlines.is_only_definitions(@layout.text[..header.end], start) {
+        @close_leaf()
+        return true
+      }
+    } else if lines.is_table_rule(rest, header.of(@layout.text)) {
       @add_region(:paragraph, Span { start, end: header.start })
       @add_cells(header)
       @leaf = :table_rows

@@ -40,6 +40,11 @@ pub fn read_definitions(
   }
 }
 
+pub fn is_only_definitions(text: [u8], start: Size) -> Bool {
+  var labels = Labels(), links = List<Link>()
+  read_definitions(text, start, edit labels, edit links) == text.size
+}
+
 pub fn find_links(text: [u8], start: Size, labels: Labels, edit links: List<Link>) {
   var at = start, openers = List<Opener>()
   var last_link = start  // Links don't nest, so a `[` before this can only open a picture.

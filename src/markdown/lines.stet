@@ -107,10 +107,18 @@ pub fn pipes(row: [u8]) -> List<Size> {
 
 // Says whether a line such as `|---|:-:|` makes the one above it a table's header.
 pub fn is_table_rule(rest: [u8], above: [u8]) -> Bool {
-  rest.has('-')
-    and rest.all(c => c is '|' | '-' | ':' or blanks.has(c))
-    and cell_count(rest.trim()) == cell_count(above.trim())
+  row = rest.trim()
+  row.all(c => c is '|' | '-' | ':' or blanks.has(c))
+    and without_ends(row, "|").split('|').all(cell => is_dashes(without_ends(cell.trim(), ":")))
+    and cell_count(row) == cell_count(above.trim())
 }
+
+fn without_ends(text: [u8], end: [u8]) -> [u8] {
+  rest = text.strip_prefix(end) else text
+  rest.strip_suffix(end) else rest
+}
+
+fn is_dashes(text: [u8]) -> Bool { not text.is_empty() and text.all(c => c == '-') }
 
 fn cell_count(row: [u8]) -> Int { 1 + pipes(row).count(at => 0 < at < row.size - 1) }
 

@@ -23,6 +23,11 @@ test "a table's rule has as many cells as its header" {
   expect not is_table_rule("|--|", "a | b")
 }
 
+test "each cell of a table's rule is one run of dashes" {
+  expect is_table_rule(each("-|-", "| :- | --: |"), "a | b")
+  expect not is_table_rule(each("- -|-", "|-||", ":|-", "-:-|-"), "a | b")
+}
+
 test "each kind of HTML has its own end" {
   expect opening_html("<!-- a", true) == :closer("-->")
   expect opening_html("<PRE>", true) == :closing_tag("pre")

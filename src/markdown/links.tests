@@ -28,6 +28,15 @@ test "a code span ends with its paragraph, item or cell" {
   expect targets("a | b\n--|--\n` | [a](1)\n[a](2) ` | `[a](no)`") == "1 2"
 }
 
+test "a rule with spaces in it doesn't begin a table" {
+  expect targets("text\n- - -\n[a]: 1\n[b\nc](2) `d\n[a](no)`") == "1 2"
+}
+
+test "definitions aren't a heading's text" {
+  expect targets("[a]: 1\n===\n    [a](2)\n===\n    [a](no)") == "1 2"
+  expect targets("[a]: 1\n---\n[a]: 2\ntext\n---\n    [a](no)") == "1 2"
+}
+
 test "a block of HTML has only HTML's links" {
   expect targets("<div>\n[a](no) <img src=1>\n\n[a](2)\n<!--\n\n[a](no)\n-->\n[a](3)") == "1 2 3"
   expect targets("<pre>\n\n[a](no) &lt;img src=no>\n</pre>\n[a](1)") == "1"
