@@ -1,3 +1,6 @@
+import random
+import /src/samples
+
 // In these pages, each real link's target is a number, and each that's only text is `no`.
 fn targets(page: Str) -> Text {
   find(page).map(link => link.span.of(page).utf8_lossy()).join(" ")
@@ -69,5 +72,15 @@ test "in any page, the targets are in order and apart" (choices: List<u8>) {
   for link in find(page) {
     expect end <= link.span.start and link.span.end <= page.size
     end = link.span.end
+  }
+}
+
+test "in nested blocks, every link is found and nothing else" (seed: u64) {
+  for index in 0..10 {
+    var rng = random.stream(seed, index)
+    page = samples.page(edit rng)
+    var marked = copy page.bytes
+    for link in find(page) { marked[link.span.start] = '^' }
+    expect marked.utf8_lossy() == page.replace(samples.link, "^")
   }
 }
