@@ -22,12 +22,16 @@
 - A picture is known by its extension. Any link to it is a use, and one with no users stays.
   Pictures are placed even if their users don't move. Other files never move.
 - A picture whose name is taken in its new folder becomes `name-2.png`, and so on. A page whose
-  address is taken is refused. Names that differ only by case count as the same.
+  address is taken is refused, and so is a new folder with a file's name. Names that differ only by
+  case count as the same, and a folder's name is taken even if the moves empty it.
 - A link that still works is left as it's written, and so is one that was broken.
 - A link that leads out of DOCS is taken to work, and goes on naming the same place.
-- A link that only worked through a redirect, or on a disk that ignores case, is rewritten to name
-  the file exactly.
-- A link that begins with `/` starts at DOCS, or failing that at a folder above it.
+- A link such as `a` reaches the first of these that exists: the file `a`, the index page of `a/`,
+  `a.md`, `a.markdown`, or the folder `a/`.
+- A link that only worked through a redirect, or on a disk that ignores case, is rewritten to work
+  without them.
+- A link that begins with `/` starts at DOCS, or failing that at a folder above it. One such as
+  `/docs/a.md` becomes relative if it would otherwise reach a `docs/a.md` inside DOCS.
 - A folder's index page is `index.md`, `_index.md`, `README.md` or `readme.md`, in that order.
 - A folder that the moves empty is removed, unless a page links to it.
 - Symbolic links aren't followed or changed. A move is refused if one leads to the file, or to a

@@ -12,3 +12,8 @@ test "the writer is told when an address passes to another page" {
   expect make(before, "index.md -> old.md\nnew.md -> index.md").notes
     == ["index.md will be a different page, so that address has no redirect"]
 }
+
+test "a link from above the top becomes relative if another page would take it" {
+  before = docs_of([("a.md", ""), ("b.md", "[a](/docs/a.md#x)"), ("c.md", "")])
+  expect make(before, "docs/\n  c.md -> a.md").rewrites.get(["b.md"])?.utf8_lossy() == "[a](a.md#x)"
+}

@@ -46,6 +46,11 @@ test "a link that worked through a redirect keeps its page when another takes th
   expect rewrites.get(["b.md"])?.utf8_lossy() == "[a](a.md#x) [a](a)"
 }
 
+test "a link that worked through a folder's redirect doesn't end as a.md/" {
+  before = docs_of([("a.md", ""), ("b.md", "[a](old/#x)"), (file_name, "/old/ /a.md")])
+  expect plan.make(before, "").rewrites.get(["b.md"])?.utf8_lossy() == "[a](a.md#x)"
+}
+
 test "an outline may name a page by an old address" {
   expect plan_for("/old.md /a.md", "old.md -> a.md").moves.is_empty()
 }

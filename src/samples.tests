@@ -83,7 +83,7 @@ table Block  | cuts_in: Bool | is_closed: Bool | takes_indent: Bool {
 // A lazy line goes on with a paragraph, and leaves off its containers' markers.
 data Line { text: Text, is_lazy: Bool = false }
 
-fn one_of(edit rng: Rng, texts: [Text]) -> Text { texts[rng.below(texts.size)] }
+pub fn one_of(edit rng: Rng, texts: [Text]) -> Text { texts[rng.below(texts.size)] }
 
 fn lines_of(text: Str) -> List<Line> { text.split('\n').map(line => Line { text: line }) }
 

@@ -36,14 +36,9 @@ pub fn Site.new(take files: Tree, take redirects: Redirects = Map()) -> Site {
 // where we can't look, or to a redirect, or if it would work on a disk that ignores case.
 pub fn Site.reach(self, page: Address, target: Target) -> Reach? {
   for named in @places_named(page, target) {
-    if @look_up(named.place) is some(found) { return Reach { ..found, mount: named.mount } }
-    if @redirected(named.place.names) is some(found) {
-      return Reach { ..found, mount: named.mount }
-    }
-
-    if @by_loose_key.get(tree.loose_key(named.place.names)) is some([only]) {
-      return Reach { ..try @look_up(Route { names: only }), mount: named.mount }
-    }
+    names = named.place.names
+    found = @look_up(named.place) else @redirected(names) else @in_other_case(names) else continue
+    return Reach { ..found, mount: named.mount }
   }
 
   none
@@ -63,13 +58,20 @@ pub fn Site.leads_to(self, page: Address, target: Target, place: Route) -> Bool 
 pub fn Site.path_to(self, page: Address, wanted: Reach, style: Target) -> Text {
   if shortened(wanted) is some(names) {
     path = spell(page, Reach { ..wanted, place: Route { names } }, style)
-    if targets.read(path, :markdown) is some(short) and @leads_to(page, short, wanted.place) {
-      return path
-    }
+    if @is_path_to(page, path, wanted.place) { return path }
   }
 
-  is_file = wanted.form is not :full
-  spell(page, wanted, Target { ..style, ends_with_slash: style.ends_with_slash and not is_file })
+  is_file = wanted.place.ups == 0 and @tree.is_file(wanted.place.names)
+  in_full = Target { ..style, ends_with_slash: style.ends_with_slash and not is_file }
+  path = spell(page, wanted, in_full)
+  if wanted.mount.is_empty() or @is_path_to(page, path, wanted.place) { return path }
+
+  // /docs/a.md could now mean docs/a.md inside the documentation. A relative path means one thing.
+  spell(page, wanted, Target { ..in_full, is_from_top: false })
+}
+
+fn Site.is_path_to(self, page: Address, path: Str, place: Route) -> Bool {
+  targets.read(path, :markdown) is some(target) and @leads_to(page, target, place)
 }
 
 fn spell(page: Address, wanted: Reach, style: Target) -> Text {
@@ -124,6 +126,20 @@ fn Site.redirected(self, address: Address) -> Reach? {
   for (old_address, form) in [(address, Form.full)] + pages_meant_by(address) {
     if @redirects.get(old_address) is some(page) {
       return Reach { place: Route { names: page }, form }
+    }
+  }
+
+  none
+}
+
+fn Site.in_other_case(self, address: Address) -> Reach? {
+  if @by_loose_key.get(tree.loose_key(address)) is some([only]) {
+    return @look_up(Route { names: only })
+  }
+
+  for (page, form) in pages_meant_by(address) {
+    if @by_loose_key.get(tree.loose_key(page)) is some([only]) and @tree.is_page(only) {
+      return Reach { place: Route { names: only }, form }
     }
   }
 

@@ -34,6 +34,8 @@ test "a page can be named in many ways" {
     "/repo/docs/api/b",
     "../../docs/api/b.md",
     "../API/B.md",
+    "../API/B",
+    "../api/B.html",
   )
   expect reached(written) == "api/b.md"
 }

@@ -49,6 +49,10 @@ pub fn Tree.add(edit self, address: Address, kind: Kind) {
 
 pub fn Tree.is_page(self, address: [Text]) -> Bool { @entries.get(address) is some(:page) }
 
+pub fn Tree.is_file(self, address: [Text]) -> Bool {
+  @entries.get(address) is some(:page | :picture | :other_file)
+}
+
 pub fn Tree.pages(self) -> Set<Address> {
   Set.of(@entries.keys().filter(address => @is_page(address)))
 }

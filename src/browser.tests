@@ -1,0 +1,85 @@
+// What a link reaches, worked out from NOTES.md in a slow and obvious way. It uses none of the
+// program's code. Paths are from the top of DOCS, which is /here/docs on the simulated machine.
+
+pub data Browser {
+  files: List<Text>,
+  folders: List<Text>,  // without a / at the end, and "" for the top
+  redirects: Map<Text, Text> = Map(),
+  ignores_case: Bool = false,
+}
+
+const home = "/here/docs/"
+
+pub fn is_page(path: Str) -> Bool { path.ends_with(".md") or path.ends_with(".markdown") }
+
+// This has a / at its end, unless it's the top.
+pub fn folder_of(path: Str) -> Str { path[..(path.find_last('/') else -1) + 1] }
+
+pub fn folders_above(path: Str) -> List<Text> {
+  names = path.split('/').list()
+  List.filled_by(names.size, depth => names[..depth].join("/"))
+}
+
+pub fn encoded(path: Str) -> Text {
+  path.replace(" ", "%20").replace("(", "%28").replace(")", "%29")
+}
+
+pub fn decoded(path: Str) -> Text {
+  path.replace("%20", " ").replace("%28", "(").replace("%29", ")")
+}
+
+// A place outside DOCS is given by its absolute path.
+fn simplified(absolute: Str) -> Text {
+  var names = List<Text>()
+  for name in absolute.split('/') {
+    if name == ".." {
+      _ = names.pop() else return "/.."
+    } else if name is not "" | "." {
+      names.push(name)
+    }
+  }
+
+  "/{names.join("/")}/".trim_prefix(home).trim_suffix("/")
+}
+
+// Returns the places that a link may name, the likeliest first.
+pub fn places_named(page: Str, link: Str) -> List<Text> {
+  path = decoded(link)
+  if not path.starts_with("/") { return [simplified("{home}{folder_of(page)}{path}")] }
+  ["/here/docs", "/here", ""]
+    .map(top => simplified("{top}{path}"))
+    .filter(place => not place.starts_with("/"))
+}
+
+// Returns the files that may be served for a place, the likeliest first.
+fn files_meant_by(place: Str) -> List<Text> {
+  indexes = ["index.md", "_index.md", "README.md", "readme.md"]
+  stem = place.trim_suffix(".html")
+  ["{place}"]
+    + indexes.map(index => "{"{place}/{index}".trim_prefix("/")}")
+    + ["{stem}.md", "{stem}.markdown"]
+}
+
+fn Browser.found_at(self, place: Str) -> Text? {
+  if place.starts_with("/") { return place }
+  if files_meant_by(place).first_where(file => @files.has(file)) is some(file) { return file }
+  if @folders.has(place) { place } else { none }
+}
+
+pub fn Browser.reached(self, page: Str, link: Str) -> Text? {
+  for place in places_named(page, link) {
+    if @found_at(place) is some(found) { return found }
+    for file in files_meant_by(place) {
+      if @redirects.get(file) is some(to) { return to }
+    }
+
+    for file in files_meant_by(place) {
+      alike = (@files + @folders).filter(other => other.lower_ascii() == file.lower_ascii())
+      if @ignores_case and alike is [only] and (file == place or @files.has(only)) {
+        return @found_at(only)
+      }
+    }
+  }
+
+  none
+}

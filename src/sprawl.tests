@@ -1,0 +1,163 @@
+// Makes up documentation and an outline for it, with few enough names that they often collide.
+import random { Rng }
+import server/scenarios { main_host, write_file }
+import ./browser { Browser, encoded, folder_of, folders_above, is_page }
+import ./samples
+
+const folders: List<Text> = [
+  "", "", "a/", "a/", "A/", "a/b/", "a/c d/", "b/", "docs/", "docs/a/", "p.png/", "x.md/",
+]
+
+const page_names: List<Text> = [
+  "index.md", "README.md", "_index.md", "a.md", "b.md", "x.md", "X.md", "é (1).markdown",
+]
+
+const other_names: List<Text> = ["p.png", "p.png", "P.png", "p-2.png", "x.html"]
+
+// A file is known by its position. `parts` has the text before, between and after its links, and
+// ends with that position.
+pub data File {
+  path: Text,
+  listed_at: Text? = none,
+  parts: List<Text> = [],
+  links: List<Text> = [],
+}
+
+pub data Sprawl { files: List<File> = [], redirects: Map<Text, Text> = Map() }
+
+pub fn File.text_with(self, links: [Text]) -> Text {
+  var text = @parts[0]
+  for index, link in links { text.add("{link}{@parts[index + 1]}") }
+  text
+}
+
+pub fn File.path_in_outline(self) -> Text { @listed_at else @path }
+
+pub fn Sprawl.folders(self) -> List<Text> {
+  Set.of(@files.flat_map(file => folders_above(file.path))).keys()
+}
+
+pub fn Sprawl.browser(self) -> Browser {
+  files = @files.map(file => copy file.path)
+  Browser { files, folders: @folders(), redirects: @redirects, ignores_case: true }
+}
+
+// Says whether the outline sends a page where there's no room for it, which has to be refused.
+pub fn Sprawl.has_clash(self) -> Bool {
+  existing = @folders()
+  all = existing + @files.flat_map(file => folders_above(file.path_in_outline()))
+  @files.any(page => {
+    to = page.path_in_outline()
+    new_folders = folders_above(to).filter(folder => not existing.has(folder))
+    to != page.path
+      and (@files.count(file => is_alike(file.path_in_outline(), to)) > 1
+        or all.any(folder => is_alike(folder, to))
+        or @files.any(file => new_folders.any(folder => is_alike(folder, file.path))))
+  })
+}
+
+pub fn is_alike(a: Str, b: Str) -> Bool { a.lower_ascii() == b.lower_ascii() }
+
+fn any_path(edit rng: Rng, names: [Text]) -> Text {
+  samples.one_of(edit rng, folders) + samples.one_of(edit rng, names)
+}
+
+// Names the file, or something near it, in any way that a writer might.
+fn link_to(edit rng: Rng, file: Str, page: Str) -> Text {
+  stem = file.trim_suffix(".md").trim_suffix(".markdown")
+  named = samples.one_of(edit rng, [
+    file,
+    file,
+    file,
+    stem,
+    "{stem}.html",
+    "{stem}/",
+    folder_of(file),
+    folder_of(file).trim_suffix("/"),
+    stem.upper_ascii(),
+    file.lower_ascii(),
+  ])
+
+  up = "../".repeat(page.count("/"))
+  below = named.strip_prefix(folder_of(page)) else "{up}{named}"
+  link = samples.one_of(edit rng, [
+    "{up}{named}",
+    below,
+    "./{below}",
+    "/{named}",
+    "/docs/{named}",
+    "/here/docs/{named}",
+    "{up}../docs/{named}",
+    "{up}../src/{named}",
+  ])
+
+  if link.is_empty() { "." } else { encoded(link) }
+}
+
+pub fn new(seed: u64) -> Sprawl {
+  var rng = random.new(seed), sprawl = Sprawl {}
+  for index in 0..9 {
+    path = any_path(edit rng, if index < 5 { page_names[..] } else { other_names[..] })
+    is_blocked = sprawl.files.any(file => file.path == path or folders_above(path).has(file.path))
+    if not is_blocked and not sprawl.folders().has(path) { sprawl.files.push(File { path }) }
+  }
+
+  paths = sprawl.files.map(file => copy file.path)
+  pages = paths.filter(path => is_page(path))
+  for _ in 0..rng.below(4) {
+    from = any_path(edit rng, page_names + ["old"])
+    if not paths.has(from) { sprawl.redirects[from] = samples.one_of(edit rng, pages) }
+  }
+
+  linkable = paths + sprawl.redirects.keys()
+  for id, edit file in sprawl.files {
+    text = if is_page(file.path) { samples.page(edit rng) } else { "" }
+    decoy = link_to(edit rng, samples.one_of(edit rng, paths), file.path)
+    file.parts =
+      "{text}\n{id}".replace(samples.decoy, decoy).split_text(samples.link).map(part => "{part}")
+    for _ in 1..file.parts.size {
+      file.links.push(link_to(edit rng, samples.one_of(edit rng, linkable), file.path))
+    }
+  }
+
+  for id in 0..pages.size {
+    if rng.chance(0.2) { continue }
+    sprawl.files[id].listed_at = any_path(edit rng, page_names)
+    if sprawl.has_clash() and rng.chance(0.8) { sprawl.files[id].listed_at = none }
+  }
+
+  sprawl
+}
+
+pub fn Sprawl.write(self) {
+  var outline = "", list = ""
+  for file in @files {
+    write_file("docs/{file.path}", file.text_with(file.links))
+    to = file.listed_at else continue
+    folder = folder_of(to)
+    if not folder.is_empty() { outline.add("{folder}\n  ") }
+    outline.add("{file.path} -> {to[folder.size..]}\n")
+  }
+
+  for from, to in @redirects { list.add("/{encoded(from)} /{encoded(to)}\n") }
+  if not list.is_empty() { write_file("docs/redirects.txt", list) }
+  write_file("outline", outline)
+}
+
+// All that's in DOCS.
+pub data Snapshot { files: Map<Text, Text>, folders: Set<Text> }
+
+pub fn snapshot() -> Snapshot {
+  main_host().edit_disk(disk => {
+    var found = Snapshot { files: Map(), folders: Set.of(["{""}"]) }
+    for path, text in disk.files {
+      if path.strip_prefix("docs/") is some(below) { found.files[below] = text.utf8_lossy() }
+    }
+
+    for path, _ in disk.folders {
+      if path.strip_prefix("docs/") is some(below) { found.folders.add(below) }
+    }
+
+    found
+  })
+}

@@ -1,0 +1,115 @@
+// Checks the spec's rules on made-up documentation with every form of link, in any kind of block.
+import server/scenarios { run_command }
+import ./browser { Browser, decoded, folder_of, folders_above, is_page }
+import ./main
+import ./sprawl { File, Snapshot, Sprawl, is_alike }
+
+// Returns the new path of each file, by its old one.
+fn new_paths(before: Sprawl, after: Snapshot) -> Map<Text, Text> {
+  var paths = Map<Text, Text>()
+  for id, file in before.files {
+    found = after.files.keys().filter(path => after.files[path].ends_with("\n{id}"))
+    expect found.size == 1
+    paths[file.path] = found[0]
+  }
+
+  expect after.files.count((path, _) => path != "redirects.txt") == paths.size
+  paths
+}
+
+// Returns the paths of the file's links. Every byte around them has to be as it was.
+fn links_in(text: Str, file: File) -> List<Text> {
+  var links = List<Text>(), at = file.parts[0].size
+  for part in file.parts[1..] {
+    size = text[at..].bytes.find_where(c => c <= ' ' or "#?)>'\"".has(c)) else text.size - at
+    links.push(text[at..at + size])
+    at = min(at + size + part.size, text.size)
+  }
+
+  expect text == file.text_with(links)
+  links
+}
+
+fn check_links(before: Sprawl, after: Snapshot, paths: Map<Text, Text>) {
+  old_site = before.browser()
+
+  // It forgives nothing.
+  new_site = Browser { files: paths.values(), folders: after.folders.keys() }
+  for file in before.files {
+    page = paths[file.path]
+    for index, link in links_in(after.files[page], file) {
+      old_link = file.links[index]
+      place = old_site.reached(file.path, old_link) else {
+        expect link == old_link
+        continue
+      }
+
+      if old_site.folders.has(place) {
+        // It had no index page, but may have one now.
+        expect browser.places_named(page, link).has(place) and after.folders.has(place)
+        continue
+      }
+
+      wanted = paths.get(place) else place
+      expect new_site.reached(page, link) == wanted
+      expect link == old_link or new_site.reached(page, old_link) != wanted
+      if link != old_link and paths.has(place) and link.ends_with("/") {
+        expect not browser.places_named(page, link).has(wanted)  // A disk won't take `a.md/`.
+      }
+    }
+  }
+}
+
+fn check_places(before: Sprawl, after: Snapshot, paths: Map<Text, Text>) {
+  old_site = before.browser()
+  for file in before.files {
+    path = paths[file.path]
+    users = before.files
+      .filter(page => page.links.any(link => old_site.reached(page.path, link) == file.path))
+      .map(page => paths[page.path])
+    if file.path.ends_with(".png") and not users.is_empty() {
+      shared = folders_above(users[0]).filter(f => users.all(user => folders_above(user).has(f)))
+      expect folders_above(path) == shared
+      expect path[folder_of(path).size..].starts_with(
+        file.path[folder_of(file.path).size..].trim_suffix(".png")
+      )
+    } else {
+      expect path == file.path_in_outline()
+    }
+
+    if path != file.path {
+      expect (paths.values() + after.folders.keys()).count(other => is_alike(other, path)) == 1
+    }
+  }
+}
+
+fn check_redirects(before: Sprawl, after: Snapshot, paths: Map<Text, Text>) {
+  pages = paths.values().filter(path => is_page(path))
+  earlier = before.redirects.map((from, to) => (copy from, paths[to]))
+  left = paths.map((from, to) => (copy from, copy to)).filter(((from, _)) => is_page(from))
+  expected =
+    (earlier + left).filter(((from, _)) => not pages.has(from)).map(((from, to)) => "/{from} /{to}")
+  list = after.files.get("redirects.txt") else ""
+  expect list.lines().map(line => decoded(line)).sorted() == expected.sorted()
+}
+
+test "an outline is refused just if it has a clash, and otherwise the rules hold" (seed: u64)
+    with scenarios {
+  before = sprawl.new(seed)
+  scenarios.run(main.main, autostart: false, () => {
+    before.write()
+    untouched = sprawl.snapshot()
+    run = run_command("docs outline --apply")
+    after = sprawl.snapshot()
+    if before.has_clash() {
+      expect run.exit_code == 1 and after == untouched
+      return
+    }
+
+    expect (run.exit_code, run.stderr) == (0, "")
+    paths = new_paths(before, after)
+    check_links(before, after, paths)
+    check_places(before, after, paths)
+    check_redirects(before, after, paths)
+  })
+}
