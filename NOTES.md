@@ -33,7 +33,7 @@
 - A link that begins with `/` starts at DOCS, or failing that at a folder above it. One such as
   `/docs/a.md` becomes relative if it would otherwise reach a `docs/a.md` inside DOCS.
 - A folder's index page is `index.md`, `_index.md`, `README.md` or `readme.md`, in that order.
-- A folder that the moves empty is removed, unless a page links to it.
+- A folder that the moves empty is removed, unless a page links to it. The preview lists those.
 - Symbolic links aren't followed or changed. A move is refused if one leads to the file, or to a
   folder above it.
 - A redirect that leads to no page, loops or contradicts another is refused, for the writer to

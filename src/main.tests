@@ -73,7 +73,7 @@ test "applying does what the preview showed, and a second run has nothing to do"
   with_example(() => {
     before = docs_on_disk()
     shown = run_command("docs outline").stdout
-    expect docs_on_disk() == before
+    expect docs_on_disk() == before and shown.contains("\nremove old/\n")
     expect run_command("docs outline --apply") == CommandResult {
       stdout: shown.replace("Nothing was changed. To do this, add --apply", "Done"),
     }

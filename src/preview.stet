@@ -19,6 +19,8 @@ pub fn text(docs: Docs, plan: Plan) -> Text {
     }
   }
 
+  for folder in plan.emptied_folders { lines.push("remove {addresses.text(folder)}/") }
+
   if plan.rewrites.get([redirects.file_name]) is some(list) {
     lines.push("edit {redirects.file_name}")
     lines.append(changed_redirects(docs.redirect_list, list.utf8_lossy()))

@@ -161,3 +161,18 @@ pub fn snapshot() -> Snapshot {
     found
   })
 }
+
+pub fn Snapshot.redirect_list(self) -> Text { @files.get("redirects.txt") else "" }
+
+// Returns the new path of each file, by its old one. None may be lost, and no other added.
+pub fn Sprawl.new_paths(self, after: Snapshot) -> Map<Text, Text> {
+  var paths = Map<Text, Text>()
+  for id, file in @files {
+    found = after.files.keys().filter(path => after.files[path].ends_with("\n{id}"))
+    expect found.size == 1
+    paths[file.path] = found[0]
+  }
+
+  expect after.files.count((path, _) => path != "redirects.txt") == paths.size
+  paths
+}

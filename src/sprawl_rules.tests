@@ -4,19 +4,6 @@ import ./browser { Browser, decoded, folder_of, folders_above, is_page }
 import ./main
 import ./sprawl { File, Snapshot, Sprawl, is_alike }
 
-// Returns the new path of each file, by its old one.
-fn new_paths(before: Sprawl, after: Snapshot) -> Map<Text, Text> {
-  var paths = Map<Text, Text>()
-  for id, file in before.files {
-    found = after.files.keys().filter(path => after.files[path].ends_with("\n{id}"))
-    expect found.size == 1
-    paths[file.path] = found[0]
-  }
-
-  expect after.files.count((path, _) => path != "redirects.txt") == paths.size
-  paths
-}
-
 // Returns the paths of the file's links. Every byte around them has to be as it was.
 fn links_in(text: Str, file: File) -> List<Text> {
   var links = List<Text>(), at = file.parts[0].size
@@ -89,8 +76,7 @@ fn check_redirects(before: Sprawl, after: Snapshot, paths: Map<Text, Text>) {
   left = paths.map((from, to) => (copy from, copy to)).filter(((from, _)) => is_page(from))
   expected =
     (earlier + left).filter(((from, _)) => not pages.has(from)).map(((from, to)) => "/{from} /{to}")
-  list = after.files.get("redirects.txt") else ""
-  expect list.lines().map(line => decoded(line)).sorted() == expected.sorted()
+  expect after.redirect_list().lines().map(line => decoded(line)).sorted() == expected.sorted()
 }
 
 test "an outline is refused just if it has a clash, and otherwise the rules hold" (seed: u64)
@@ -107,7 +93,7 @@ test "an outline is refused just if it has a clash, and otherwise the rules hold
     }
 
     expect (run.exit_code, run.stderr) == (0, "")
-    paths = new_paths(before, after)
+    paths = before.new_paths(after)
     check_links(before, after, paths)
     check_places(before, after, paths)
     check_redirects(before, after, paths)
