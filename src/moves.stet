@@ -1,7 +1,7 @@
 // Decides where the outline's pages go.
 import ./addresses { Address }
 import ./outline { Entry }
-import ./problems { refuse_if_any }
+import ./problems { refusal, refuse_if_any }
 import ./redirects { Redirects }
 import ./tree { Tree, loose_key }
 
@@ -153,4 +153,19 @@ pub fn tree_after(moves: Moves, before: Tree) -> Tree {
   }
 
   after
+}
+
+// A disk that ignores case would put the files for a new Guide/ in guide/, where their links and
+// redirects don't lead once they're published.
+pub fn check_new_folders(before: Tree, after: Tree) {
+  var folders = Map<Text, Address>()
+  for address, kind in after.entries {
+    if kind is not :folder { continue }
+    other = folders.get_or_insert(loose_key(address), address)
+    if other != address and not (before.entries.has(other) and before.entries.has(address)) {
+      fail refusal(
+        "the folders {addresses.text(other)} and {addresses.text(address)} would differ only by case"
+      )
+    }
+  }
 }

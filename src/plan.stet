@@ -40,6 +40,7 @@ pub fn make(docs: Docs, outline_text: Str) -> Plan {
   var tree_after = moves.tree_after(moved, docs.tree)
   kept_folders = linked_folders_left_empty(all_pages, docs.tree, tree_after)
   for folder, _ in kept_folders { tree_after.add(folder, :folder) }
+  moves.check_new_folders(docs.tree, tree_after)
   after = Site(tree_after)
 
   var rewrites = Map<Address, List<u8>>()

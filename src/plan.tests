@@ -1,4 +1,5 @@
 import ./helpers { docs_of }
+import ./problems { Refusal }
 
 test "emptied folders go, deepest first, unless a page links to one" {
   before = docs_of([("a/b/x.md", ""), ("c/y.md", ""), ("z.md", "[all](c/)")])
@@ -16,4 +17,12 @@ test "the writer is told when an address passes to another page" {
 test "a link from above the top becomes relative if another page would take it" {
   before = docs_of([("a.md", ""), ("b.md", "[a](/docs/a.md#x)"), ("c.md", "")])
   expect make(before, "docs/\n  c.md -> a.md").rewrites.get(["b.md"])?.utf8_lossy() == "[a](a.md#x)"
+}
+
+test "a folder can change its case only if nothing stays in it" {
+  before = docs_of([("guide/a.md", ""), ("guide/b.md", "")])
+  expect make(before, "Guide/\n  guide/a.md\n  guide/b.md").moves.size == 2
+  expect make(before, "Guide/\n  guide/a.md") fails Refusal {
+    problems: ["the folders Guide and guide would differ only by case"],
+  }
 }

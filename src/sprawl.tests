@@ -42,11 +42,31 @@ pub fn Sprawl.browser(self) -> Browser {
   Browser { files, folders: @folders(), redirects: @redirects, ignores_case: true }
 }
 
+// Returns the pages that link to a file or a folder.
+pub fn Sprawl.users_of(self, place: Str) -> List<File> {
+  site = @browser()
+  @files.filter(page => page.links.any(link => site.reached(page.path, link) == place))
+}
+
+// A picture that's used goes above its users, so it needs no folder of its own.
+fn Sprawl.folders_after(self) -> List<Text> {
+  files = @files.filter(file => not file.path.ends_with(".png") or @users_of(file.path).is_empty())
+  linked = @folders().filter(folder => not @users_of(folder).is_empty())
+  files.flat_map(file => folders_above(file.path_in_outline()))
+    + linked.flat_map(folder => folders_above("{folder}/"))
+}
+
 // Says whether the outline sends a page where there's no room for it, which has to be refused.
 pub fn Sprawl.has_clash(self) -> Bool {
   existing = @folders()
   all = existing + @files.flat_map(file => folders_above(file.path_in_outline()))
-  @files.any(page => {
+  has_twin = all.any(folder => {
+    not existing.has(folder)
+      and all.any(other => other != folder and is_alike(other, folder))
+      and @folders_after().any(other => other != folder and is_alike(other, folder))
+  })
+
+  has_twin or @files.any(page => {
     to = page.path_in_outline()
     new_folders = folders_above(to).filter(folder => not existing.has(folder))
     to != page.path

@@ -1,5 +1,5 @@
 // Checks the spec's rules on made-up documentation with every form of link, in any kind of block.
-import server/scenarios { run_command }
+import server/scenarios { main_host, run_command }
 import ./browser { Browser, decoded, folder_of, folders_above, is_page }
 import ./main
 import ./sprawl { File, Snapshot, Sprawl, is_alike }
@@ -48,12 +48,9 @@ fn check_links(before: Sprawl, after: Snapshot, paths: Map<Text, Text>) {
 }
 
 fn check_places(before: Sprawl, after: Snapshot, paths: Map<Text, Text>) {
-  old_site = before.browser()
   for file in before.files {
     path = paths[file.path]
-    users = before.files
-      .filter(page => page.links.any(link => old_site.reached(page.path, link) == file.path))
-      .map(page => paths[page.path])
+    users = before.users_of(file.path).map(page => paths[page.path])
     if file.path.ends_with(".png") and not users.is_empty() {
       shared = folders_above(users[0]).filter(f => users.all(user => folders_above(user).has(f)))
       expect folders_above(path) == shared
@@ -79,23 +76,35 @@ fn check_redirects(before: Sprawl, after: Snapshot, paths: Map<Text, Text>) {
   expect after.redirect_list().lines().map(line => decoded(line)).sorted() == expected.sorted()
 }
 
-test "an outline is refused just if it has a clash, and otherwise the rules hold" (seed: u64)
-    with scenarios {
-  before = sprawl.new(seed)
-  scenarios.run(main.main, autostart: false, () => {
-    before.write()
-    untouched = sprawl.snapshot()
-    run = run_command("docs outline --apply")
-    after = sprawl.snapshot()
-    if before.has_clash() {
-      expect run.exit_code == 1 and after == untouched
-      return
-    }
+// An outline is refused just if it has a clash, and otherwise the rules hold.
+fn apply_and_check(before: Sprawl) {
+  before.write()
+  untouched = sprawl.snapshot()
+  run = run_command("docs outline --apply")
+  after = sprawl.snapshot()
+  if before.has_clash() {
+    expect run.exit_code == 1 and after == untouched
+    return
+  }
 
-    expect (run.exit_code, run.stderr) == (0, "")
-    paths = before.new_paths(after)
-    check_links(before, after, paths)
-    check_places(before, after, paths)
-    check_redirects(before, after, paths)
+  expect (run.exit_code, run.stderr) == (0, "")
+  paths = before.new_paths(after)
+  check_links(before, after, paths)
+  check_places(before, after, paths)
+  check_redirects(before, after, paths)
+}
+
+test "the rules hold for every form of link" (seed: u64) with scenarios {
+  scenarios.run(main.main, autostart: false, () => apply_and_check(sprawl.new(seed)))
+}
+
+// The results are still read strictly, since they may be published from a disk that minds case.
+test "the rules hold on a disk that ignores case" (seed: u64) with scenarios {
+  before = sprawl.new(seed)
+  names = before.folders() + before.files.map(file => copy file.path)
+  if Set.of(names.map(name => name.lower_ascii())).size < names.size { return }
+  scenarios.run(main.main, autostart: false, () => {
+    main_host().edit_disk(disk => { disk.ignores_case = true })
+    apply_and_check(before)
   })
 }
