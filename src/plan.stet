@@ -25,6 +25,16 @@ pub fn make(docs: Docs, outline_text: Str) -> Plan {
     every from, _ in moved_pages { docs.tree.is_page(from) }
   }
 
+  // The list is written with just what `updated` made of the redirects that were read.
+  claim before redirects.updated(listed, _, _) {
+    last redirects.read(list, _) returned found and list == docs.redirect_list and found == listed
+  }
+
+  claim before redirects.write(_, written) {
+    last redirects.updated returned made and made == written
+  }
+
+  // Nothing that moves gets the same address as anything else.
   claim if succeeds { moves.land_apart(result.moves, docs.tree) }
 
   earlier = redirects.read(docs.redirect_list, docs.tree)
