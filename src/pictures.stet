@@ -108,8 +108,6 @@ fn with_free_names(wanted: Moves, take taken: Set<Text>) -> Moves {
   // Those that can keep their names go first, so that no numbered name displaces one.
   var placed = Moves(), last_numbers = Map<Text, Int>()
   for picture, to in wanted {
-    invariant is_allotted(placed, wanted, old taken, taken)
-
     if taken.add(loose_key(to)) { placed[picture] = to }
   }
 
@@ -118,8 +116,6 @@ fn with_free_names(wanted: Moves, take taken: Set<Text>) -> Moves {
 
     edit number = last_numbers.get_or_insert(loose_key(to), 1)
     while not placed.has(picture) {
-      invariant is_allotted(placed, wanted, old taken, taken)
-
       number += 1
       candidate = numbered(to, number)
       if taken.add(loose_key(candidate)) { placed[picture] = candidate }

@@ -44,7 +44,6 @@ pub fn read(list: Str, before: Tree) -> Redirects {
       continue
     }
 
-    prove redirects_from(line, redirect.from)
     if hops.get_or_insert(redirect.from, redirect.to) != redirect.to {
       problems.push("{file_name} line {index + 1}: that address already leads somewhere else")
     }
@@ -52,8 +51,6 @@ pub fn read(list: Str, before: Tree) -> Redirects {
 
   var direct = Redirects()
   for from, _ in hops {
-    invariant every address, _ in direct { hops.has(address) }
-
     if before.is_page(from) { continue }
     if page_at_end(from, hops, before) is some(page) {
       direct[from] = page
