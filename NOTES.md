@@ -4,6 +4,8 @@
 - **Which pages?** The spec says "text pages". They're taken to be Markdown files.
 - **May a page take an address that another page leaves?** It may, so that a new `index.md` can
   replace the old one. That address then gets no redirect, since one would hide a live page.
+- **May `Guide/` be made beside `guide/`?** It's refused on any disk, since a Mac would merge them,
+  and leave links and redirects that break once they're published.
 - **Do pictures get redirects?** No, since every redirect has to reach a page.
 
 ## Rules that must always hold
@@ -24,8 +26,7 @@
 - A picture whose name is taken in its new folder becomes `name-2.png`, and so on. A page whose
   address is taken is refused, and so is a new folder with a file's name. Names that differ only by
   case count as the same, and a folder's name is taken even if the moves empty it.
-- A new folder is refused if another would differ from it only by case. So `guide/` can become
-  `Guide/` only if nothing stays in it.
+- A folder can change its case, as from `guide/` to `Guide/`, only if nothing stays in it.
 - A link that still works is left as it's written, and so is one that was broken.
 - A link that leads out of DOCS is taken to work, and goes on naming the same place.
 - A link such as `a` reaches the first of these that exists: the file `a`, the index page of `a/`,

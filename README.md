@@ -51,19 +51,32 @@ Proved, for every input:
 - The route that's worked out from a folder to a file leads to that file. Reading and writing it as
   a link's text is only tested.
 - Replacing parts of a page keeps all the bytes between them.
-- The folder chosen for a picture is the deepest that holds all its users' folders. Finding its
-  users, and giving it a free name there, are only tested.
+- In a plan, no page or picture gets the same address as another that moves, or as any file or folder
+  that's there and doesn't move. Which names count as the same apart from case is only tested. So is
+  keeping clear of new folders and of a new `redirects.txt`, and carrying out the plan.
+- Each picture is placed in the deepest folder that holds all its users' folders, even if it has to
+  be numbered, and one with no users stays. Finding its users is only tested.
 - In the updated redirects, each reaches a live page in one hop, and each old address leads to the
-  same page as before unless a page now has it. That the moved pages are among the live ones is
-  checked on every run. Reading and writing the list are only tested.
+  same page as before unless a page now has it. There are no others: each is from the address of a
+  page that moves, or from one that the list already had. That the moved pages are among the live
+  ones is checked on every run. Parsing the list, following its chains to the right page without
+  dropping one, and writing it are only tested.
 - Without `--apply`, files are only read, and the folder locked.
 
 Checked on every run, before anything is written: each page's new text is parsed again. Every link
 that worked must reach the same file and heading, and every other byte must be the same. Otherwise
-the move is refused. This check uses the same parser and lookup as the repair.
+the move is refused. This check uses the same parser and lookup as the repair, so it can't see a
+mistake in those.
 
 Only tested:
-- Telling links from code, and working out what a link reaches.
+- Telling links from code. That's tried on generated pages of nested blocks whose links are known,
+  and on jumbled pages against rustdoc's parser, where that's installed.
+- Working out what a link reaches. Every form of link is compared with a plain model, including
+  those that work through a redirect or in another case, and those that leave DOCS.
+- That an outline is refused for a clash of names only when there is one.
+- That the preview shows just the moves, changed lines and removed folders that applying makes, on
+  generated documentation. Its notes, and symbolic links, have only fixed cases.
 - That no file is lost or overwritten, with a simulated crash, power cut or disk error at each step,
-  and with two runs at once.
-- All the rules together, on generated documentation and on a tree of 5,000 pages.
+  and with two runs at once. These use fixed trees.
+- The rules for links, text, pictures and redirects together, on generated documentation, on a
+  simulated disk that ignores case, and on a tree of 5,000 pages.
