@@ -51,9 +51,9 @@ Proved, for every input:
 - The route that's worked out from a folder to a file leads to that file. Reading and writing it as
   a link's text is only tested.
 - Replacing parts of a page keeps all the bytes between them.
-- In a plan, no page or picture gets the same address as another that moves, or as any file or folder
-  that's there and doesn't move. Which names count as the same apart from case is only tested. So is
-  keeping clear of new folders and of a new `redirects.txt`, and carrying out the plan.
+- In a plan, no page or picture gets the same address as another that moves, or as any file or
+  folder that's there and doesn't move. Which names count as the same apart from case is only
+  tested. So is keeping clear of new folders and of a new `redirects.txt`, and carrying out the plan.
 - Each picture is placed in the deepest folder that holds all its users' folders, even if it has to
   be numbered, and one with no users stays. Finding its users is only tested.
 - In the updated redirects, each reaches a live page in one hop, and each old address leads to the
