@@ -55,6 +55,10 @@ test "front matter has no links, but text between two rules has" {
   expect targets("---\n\n[a](1)\n\n---") == "1"
 }
 
+test "YAML's front matter may end with dots" {
+  expect targets("---\ntitle: '[a](no)'\n...\n\n[a](1)\n\n---\n[a](2)") == "1 2"
+}
+
 test "any line ending will do" {
   page = "```\n[a](no)\n```\n[a]: 1\n\n    [a](no)\n"
   expect targets(page.replace("\n", each("\n", "\r\n", "\r"))) == "1"
