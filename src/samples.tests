@@ -184,8 +184,18 @@ fn blocks(edit rng: Rng, depth: Int) -> List<Line> {
   lines
 }
 
+// Each of these runs on past a line that would end another kind.
+const front_matter: List<Text> = [
+  "---\nsee: '[a]($)'\n---\n",
+  "---\nsee: '\n+++\n[a]($)'\n...\n",
+  "--- \nsee: |\n  ...\n  ---\n  [a]($)\n... \n",
+  "+++\nsee = '''\n...\n---\n[a]($)'''\n+++\n",
+]
+
 pub fn page(edit rng: Rng) -> Text {
-  start = one_of(edit rng, ["", "\u{feff}", "---\nsee: '[a]($)'\n---\n"])
+  mark = one_of(edit rng, ["", "\u{feff}"])
+  start = mark + (if rng.chance(0.5) { one_of(edit rng, front_matter) } else { "" })
+  ending = one_of(edit rng, ["", "\n---\n", "\n...\n", "\n+++\n"])
   var text = ""
   for line in blocks(edit rng, max_depth) {
     if line.text.strip_prefix("    ") is some(rest) and rng.chance(0.3) {
@@ -195,5 +205,7 @@ pub fn page(edit rng: Rng) -> Text {
     }
   }
 
-  "{start}{text}\n[Defined]: @\n".replace("\n", one_of(edit rng, ["\n", "\n", "\r\n", "\r"]))
+  "{start}{text}\n[Defined]: @\n{ending}".replace("\n", one_of(edit rng, [
+    "\n", "\n", "\r\n", "\r",
+  ]))
 }
