@@ -47,7 +47,7 @@ fn next_line(page: [u8], line: Span) -> Size {
   if page[line.end..].starts_with("\r\n") { line.end + 2 } else { min(line.end + 1, page.size) }
 }
 
-// Skips a byte-order mark and front matter.
+// Skips a byte-order mark and front matter. YAML's may end with dots in place of its dashes.
 fn body_start(page: [u8]) -> Size {
   start = if page.starts_with("\u{feff}") { 3 } else { 0 }
   first = line_at(page, start)
@@ -58,7 +58,8 @@ fn body_start(page: [u8]) -> Size {
   while at < page.size {
     line = line_at(page, at)
     at = next_line(page, line)
-    if line.of(page).trim_end() == fence { return at }
+    text = line.of(page).trim_end()
+    if text == fence or (fence == "---".bytes and text == "...".bytes) { return at }
   }
 
   start
