@@ -116,3 +116,19 @@ test "a damaged journal exits with 3, and keeps its files" with scenarios {
     expect read_file("docs/.docmove-work/old-0") == "text"
   })
 }
+
+test "running it again after exit code 3 doesn't trade two pages back" with scenarios {
+  files: List<(Str, [u8])> = [
+    ("outline", "a.md -> b.md\nb.md -> a.md"),
+    ("docs/a.md", "A [b](b.md)"),
+    ("docs/b.md", "B"),
+  ]
+  failing = each(0..40)
+  with_files(files, () => {
+    main_host().edit_disk(disk => { disk.failing_changes = [disk.changes_tried + failing] })
+    if run_command("docs outline --apply").exit_code == 3 {
+      expect run_command("docs outline --apply").exit_code == 0
+      expect docs_on_disk() == ["docs/a.md: B", "docs/b.md: A [b](a.md)"]
+    }
+  })
+}
