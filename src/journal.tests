@@ -31,6 +31,19 @@ fn state() -> Text {
   Fs.files.map((path, text) => "{path}={text.utf8_lossy()}").sorted().join(" ")
 }
 
+// The outline is applied afresh unless the change is said to be finished, so that has to be true.
+// Without a trace on the disk, nothing can be said.
+fn recover_and_check() -> Recovery {
+  recovery = recover_example()
+  expect match recovery {
+    :undone => state() == before
+    :finished => state() == after
+    :none_needed => state() == before or state() == after
+  }
+
+  recovery
+}
+
 const most_changes = 60
 
 test "files trade places, and emptied folders go" {
@@ -59,8 +72,7 @@ test "if any step fails, the change is undone at once or said to be unfinished" 
   Fs.failing_changes = [each(0..most_changes)]
   apply_example() catch e {
     if e is Unfinished(_) {
-      _ = recover_example()
-      expect state() == before or state() == after
+      expect recover_and_check() != :none_needed or state() == before
     } else {
       expect state() == before
     }
@@ -76,8 +88,8 @@ test "after a power cut at any step, recovery gives the old files or the new" {
   var is_done = true
   apply_example() catch _ { is_done = false }
   Disk.restart(each(0..10))
-  _ = recover_example()
-  expect state() == after or (state() == before and not is_done)
+  _ = recover_and_check()
+  expect state() == after or not is_done
 }
 
 test "the power may fail again during recovery" (first: u8, second: u8, loss: u8, next_loss: u8) {
@@ -87,6 +99,5 @@ test "the power may fail again during recovery" (first: u8, second: u8, loss: u8
   Disk.power_loss_after = Int(second) % 35
   _ = recover_example() catch _ { Recovery.none_needed }
   Disk.restart(Int(next_loss))
-  _ = recover_example()
-  expect state() == before or state() == after
+  _ = recover_and_check()
 }

@@ -76,6 +76,13 @@ fn check_redirects(before: Sprawl, after: Snapshot, paths: Map<Text, Text>) {
   expect after.redirect_list().lines().map(line => decoded(line)).sorted() == expected.sorted()
 }
 
+fn check_rules(before: Sprawl, after: Snapshot) {
+  paths = before.new_paths(after)
+  check_links(before, after, paths)
+  check_places(before, after, paths)
+  check_redirects(before, after, paths)
+}
+
 // An outline is refused just if it has a clash, and otherwise the rules hold.
 fn apply_and_check(before: Sprawl) {
   before.write()
@@ -88,10 +95,7 @@ fn apply_and_check(before: Sprawl) {
   }
 
   expect (run.exit_code, run.stderr) == (0, "")
-  paths = before.new_paths(after)
-  check_links(before, after, paths)
-  check_places(before, after, paths)
-  check_redirects(before, after, paths)
+  check_rules(before, after)
 }
 
 test "the rules hold for every form of link" (seed: u64) with scenarios {
@@ -106,5 +110,22 @@ test "the rules hold on a disk that ignores case" (seed: u64) with scenarios {
   scenarios.run(main.main, autostart: false, () => {
     main_host().edit_disk(disk => { disk.ignores_case = true })
     apply_and_check(before)
+  })
+}
+
+test "the rules hold if a disk error stops the move, and it's run again" (seed: u64, step: u8)
+    with scenarios {
+  before = sprawl.new(seed)
+  if before.has_clash() { return }
+  scenarios.run(main.main, autostart: false, () => {
+    before.write()
+    main_host().edit_disk(disk => {
+      disk.failing_changes = [disk.changes_tried + Int(step) % 100]
+    })
+
+    run = run_command("docs outline --apply")
+    main_host().edit_disk(disk => { disk.failing_changes = [] })
+    if run.exit_code != 0 { expect run_command("docs outline --apply").exit_code == 0 }
+    check_rules(before, sprawl.snapshot())
   })
 }
