@@ -3,12 +3,13 @@
 // First the new texts are written to a work folder, and the files that change are gathered there.
 // Up to that point a failure is undone. Then the journal is renamed, after which the change is
 // always finished, by putting each file in its new place. No rename ever replaces a file, so files
-// can trade places, and nothing that someone saves meanwhile is overwritten.
+// can trade places, and nothing that someone saves meanwhile is overwritten. Last, the work folder
+// is renamed, so that whatever is left of it while it's removed shows that the change was made.
 import io
 import json { Json }
 import ./addresses
 import ./problems { refusal }
-import ./tree { work_folder }
+import ./tree { done_folder, work_folder }
 
 const undo_journal = "{work_folder}/undo.json"
 const finish_journal = "{work_folder}/finish.json"
@@ -66,6 +67,11 @@ pub fn recover(folder: io.Folder) -> Recovery {
   {
     // The last run may have died before its last step was durable, so what we act on is synced.
     folder.sync()
+    if folder.exists(done_folder) {
+      remove_done_folder(folder)
+      return :finished
+    }
+
     if not folder.exists(work_folder) { return :none_needed }
     folder.sync(work_folder)
     if folder.exists(finish_journal) {
@@ -126,7 +132,15 @@ fn finish(folder: io.Folder, journal: Journal) {
   }
 
   put_all(folder, renames)
-  folder.remove_tree(work_folder)
+  folder.rename_new(work_folder, done_folder)
+  remove_done_folder(folder)
+}
+
+fn remove_done_folder(folder: io.Folder) {
+  folder.remove_tree(done_folder, durable: false)
+
+  // The change is durable already. To call it unfinished now would have it made a second time.
+  folder.sync() catch _ {}
 }
 
 // Moves files out of the work folder, apart from those that an earlier run did.

@@ -37,7 +37,7 @@ fn run(options: Options) {
 fn show_preview(path: Path, home: Address, outline: Path) {
   folder = io.Folder.open_to_read(path)
   _lock = folder.lock(shared: true)
-  if folder.exists(tree.work_folder) {
+  if folder.exists(tree.work_folder) or folder.exists(tree.done_folder) {
     fail refusal("an earlier move was interrupted: run with --apply to complete it")
   }
 

@@ -100,7 +100,7 @@ test "two runs at once act as if one ran after the other" with scenarios {
 
 test "a preview doesn't describe a move that's half made" with scenarios {
   with_example(() => {
-    write_file("docs/.docmove-work/new-0", "")
+    write_file("docs/.docmove-{each("work", "done")}/new-0", "")
     expect run_command("docs outline") == CommandResult {
       exit_code: 1,
       stderr: "docmove: an earlier move was interrupted: run with --apply to complete it\n",

@@ -4,8 +4,9 @@ import ./addresses { Address, Route }
 
 pub const max_name_bytes = 255  // Common file systems allow no more.
 
-// This only exists while files are being moved.
+// This only exists while files are being moved. It takes the second name once they're all in place.
 pub const work_folder = ".docmove-work"
+pub const done_folder = ".docmove-done"
 
 pub const page_extensions: List<Text> = ["md", "markdown"]
 
@@ -22,7 +23,9 @@ pub data Tree {
   home: Address = [],  // the folder's own absolute path
 }
 
-pub fn is_skipped(name: Str) -> Bool { name is ".git" | "node_modules" or name == work_folder }
+pub fn is_skipped(name: Str) -> Bool {
+  name is ".git" | "node_modules" or name == work_folder or name == done_folder
+}
 
 pub fn extension_of(name: Str) -> Text {
   (_, some(extension)) = name.cut_last('.') else return ""
