@@ -19,6 +19,12 @@ test "a link from above the top becomes relative if another page would take it" 
   expect make(before, "docs/\n  c.md -> a.md").rewrites.get(["b.md"])?.utf8_lossy() == "[a](a.md#x)"
 }
 
+test "a link from above the top becomes relative if a redirect would take it" {
+  before = docs_of([("x.md", ""), ("b.md", "[x](/docs/x.md)"), ("docs/a.md", "")])
+  planned = make(before, "x.md -> a.md\ndocs/a.md -> c.md")
+  expect planned.rewrites.get(["b.md"])?.utf8_lossy() == "[x](a.md)"
+}
+
 test "a folder can change its case only if nothing stays in it" {
   before = docs_of([("guide/a.md", ""), ("guide/b.md", "")])
   expect make(before, "Guide/\n  guide/a.md\n  guide/b.md").moves.size == 2
