@@ -1,7 +1,7 @@
 // Makes up documentation and an outline for it, with few enough names that they often collide.
 import random { Rng }
 import server/scenarios { main_host, write_file }
-import ./browser { Browser, encoded, folder_of, folders_above, is_page }
+import ./browser { Browser, decoded, encoded, folder_of, folders_above, is_page }
 import ./samples
 
 const folders: List<Text> = [
@@ -183,6 +183,13 @@ pub fn snapshot() -> Snapshot {
 }
 
 pub fn Snapshot.redirect_list(self) -> Text { @files.get("redirects.txt") else "" }
+
+pub fn Snapshot.redirects(self) -> Map<Text, Text> {
+  Map.of(@redirect_list().lines(), line => {
+    (from, some(to)) = line.trim_prefix("/").cut_text(" /") else panic("it has two addresses")
+    (decoded(from), decoded(to))
+  })
+}
 
 // Returns the new path of each file, by its old one. None may be lost, and no other added.
 pub fn Sprawl.new_paths(self, after: Snapshot) -> Map<Text, Text> {

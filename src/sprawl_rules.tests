@@ -20,8 +20,9 @@ fn links_in(text: Str, file: File) -> List<Text> {
 fn check_links(before: Sprawl, after: Snapshot, paths: Map<Text, Text>) {
   old_site = before.browser()
 
-  // It forgives nothing.
+  // One forgives nothing, and the other reads the links as the next run will.
   new_site = Browser { files: paths.values(), folders: after.folders.keys() }
+  forgiving = Browser { ..new_site, redirects: after.redirects(), ignores_case: true }
   for file in before.files {
     page = paths[file.path]
     for index, link in links_in(after.files[page], file) {
@@ -38,8 +39,10 @@ fn check_links(before: Sprawl, after: Snapshot, paths: Map<Text, Text>) {
       }
 
       wanted = paths.get(place) else place
-      expect new_site.reached(page, link) == wanted
-      expect link == old_link or new_site.reached(page, old_link) != wanted
+      expect new_site.reached(page, link) == wanted and forgiving.reached(page, link) == wanted
+      expect link == old_link
+        or new_site.reached(page, old_link) != wanted
+        or forgiving.reached(page, old_link) != wanted
       if link != old_link and paths.has(place) and link.ends_with("/") {
         expect not browser.places_named(page, link).has(wanted)  // A disk won't take `a.md/`.
       }
