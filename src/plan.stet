@@ -51,7 +51,9 @@ pub fn make(docs: Docs, outline_text: Str) -> Plan {
   kept_folders = linked_folders_left_empty(all_pages, docs.tree, tree_after)
   for folder, _ in kept_folders { tree_after.add(folder, :folder) }
   moves.check_new_folders(docs.tree, tree_after)
-  after = Site(tree_after)
+  redirects.check_name_is_free(tree_after)
+  later = redirects.updated(earlier, page_moves, tree_after.pages())
+  after = Site(tree_after, later)
 
   var rewrites = Map<Address, List<u8>>()
   for page in all_pages {
@@ -59,8 +61,6 @@ pub fn make(docs: Docs, outline_text: Str) -> Plan {
     if text != page.text { rewrites[page.address] = text }
   }
 
-  redirects.check_name_is_free(after.tree)
-  later = redirects.updated(earlier, page_moves, after.tree.pages())
   list = redirects.write(docs.redirect_list, later)
   if list != docs.redirect_list { rewrites[[redirects.file_name]] = list.into_bytes() }
 

@@ -36,19 +36,19 @@ pub fn Site.new(take files: Tree, take redirects: Redirects = Map()) -> Site {
 // where we can't look, or to a redirect, or if it would work on a disk that ignores case.
 pub fn Site.reach(self, page: Address, target: Target) -> Reach? {
   for named in @places_named(page, target) {
-    names = named.place.names
-    found = @look_up(named.place) else @redirected(names) else @in_other_case(names) else continue
+    found = @look_up(named.place) else @forgiven(named.place.names) else continue
     return Reach { ..found, mount: named.mount }
   }
 
   none
 }
 
-// Unlike `reach`, this forgives nothing.
+// Unlike `reach`, this forgives nothing. Nor may forgiving the link take it somewhere else.
 pub fn Site.leads_to(self, page: Address, target: Target, place: Route) -> Bool {
   for named in @places_named(page, target) {
     if named.place == place { return true }
     if @look_up(named.place) is some(found) { return found.place == place }
+    if @forgiven(named.place.names) is some(found) and found.place != place { return false }
   }
 
   false
@@ -120,6 +120,10 @@ fn Site.look_up(self, place: Route) -> Reach? {
   }
 
   if is_folder { Reach { place } } else { none }
+}
+
+fn Site.forgiven(self, address: Address) -> Reach? {
+  @redirected(address) else @in_other_case(address)
 }
 
 fn Site.redirected(self, address: Address) -> Reach? {
