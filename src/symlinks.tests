@@ -20,3 +20,11 @@ test "other symbolic links are only noted" {
   expect plan_with_symlink_to(each("../b.md", "../../v2", "/v2/a.md")).notes
     == ["x/latest is a symbolic link, so any page behind it isn't read"]
 }
+
+test "a short link reaches a page that's a symbolic link" {
+  var before = docs_of([("a.md", "[c](changes) [s](s/)"), ("s/README.md", "")])
+  before.tree.add(["changes.md"], :opaque)
+  before.tree.add(["s", "index.md"], :opaque)
+  planned = plan.make(before, "x/\n  a.md\n  s/README.md")
+  expect planned.rewrites.get(["a.md"])?.utf8_lossy() == "[c](../changes) [s](../s/)"
+}
