@@ -1,5 +1,6 @@
 import ./addresses { parse }
 import ./helpers { tree_of }
+import ./sprawl
 
 fn example() -> Site {
   var files = tree_of([
@@ -65,4 +66,19 @@ test "a new path has the old one's form where that works" {
 test "otherwise it names the file in full" {
   expect redirected("./", "api/b.md") == "../api/b.md"
   expect redirected("a", "api/c.md") == "../api/c.md"
+}
+
+test "a link reaches the same if the pages are symbolic links" (seed: u64) {
+  files = sprawl.new(seed).files
+  plain = tree_of(files.map(file => file.path[..]))
+  var linked = copy plain
+  for page in plain.pages() { linked.add(page, :opaque) }
+  plain_site = Site(plain)
+  linked_site = Site(linked)
+  for file in files {
+    for link in file.links {
+      reach = plain_site.reach(parse(file.path), target(link)) else continue
+      expect linked_site.reach(parse(file.path), target(link)) == reach
+    }
+  }
 }
