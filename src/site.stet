@@ -116,7 +116,7 @@ fn Site.look_up(self, place: Route) -> Reach? {
   is_folder = place.names.is_empty() or @tree.entries.get(place.names) is some(:folder)
   if @tree.entries.has(place.names) and not is_folder { return Reach { place } }
   for (page, form) in pages_meant_by(place.names) {
-    if @tree.is_page(page) { return Reach { place: Route { names: page }, form } }
+    if @may_be_page(page) { return Reach { place: Route { names: page }, form } }
   }
 
   if is_folder { Reach { place } } else { none }
@@ -142,12 +142,17 @@ fn Site.in_other_case(self, address: Address) -> Reach? {
   }
 
   for (page, form) in pages_meant_by(address) {
-    if @by_loose_key.get(tree.loose_key(page)) is some([only]) and @tree.is_page(only) {
+    if @by_loose_key.get(tree.loose_key(page)) is some([only]) and @may_be_page(only) {
       return Reach { place: Route { names: only }, form }
     }
   }
 
   none
+}
+
+// For an address with a page's name. A symbolic link there is taken to lead to a page.
+fn Site.may_be_page(self, address: Address) -> Bool {
+  @tree.entries.get(address) is some(:page | :opaque)
 }
 
 fn Site.is_out_of_sight(self, place: Route) -> Bool {

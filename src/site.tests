@@ -78,7 +78,15 @@ test "a link reaches the same if the pages are symbolic links" (seed: u64) {
   for file in files {
     for link in file.links {
       reach = plain_site.reach(parse(file.path), target(link)) else continue
-      expect linked_site.reach(parse(file.path), target(link)) == reach
+      found = linked_site.reach(parse(file.path), target(link))
+
+      // A link that goes on below x.md may work if that's a symbolic link, since it may be a
+      // folder.
+      is_below_page = found is some(other) and plain.pages().any(page => {
+        page != other.place.names and addresses.is_within(other.place.names, page)
+      })
+
+      expect found == reach or is_below_page
     }
   }
 }
