@@ -34,6 +34,12 @@ test "bytes that aren't UTF-8 are kept" {
   expect page_of([0xff, 0xfe, '#', 0]) fails Refusal { .. }
 }
 
+test "a page in Latin-1 doesn't get a path in UTF-8" {
+  page = page_of(concat([[0xe9], "[b](b.md)"]))
+  moved = Map.of_pairs([(parse("b.md"), parse("é.md"))])
+  expect page.repaired(moved, Site(tree_of(["a.md", "é.md"]))) == concat([[0xe9], "[b](%C3%A9.md)"])
+}
+
 test "broken links are noted with their lines" {
   expect page_of("[d](d.md)\n[c](c.md)\n[e](e.md#x)").notes_on_broken_links() == [
     "a.md:1: d.md reaches no file, and is left as it is",
