@@ -40,6 +40,16 @@ test "a page in Latin-1 doesn't get a path in UTF-8" {
   expect page.repaired(moved, Site(tree_of(["a.md", "é.md"]))) == concat([[0xe9], "[b](%C3%A9.md)"])
 }
 
+// Only ASCII means the same in every encoding that a page may have.
+test "a page that isn't UTF-8 gains only ASCII, whatever the new address" (names: [Text; 2]) {
+  to: Address = ["d{names[0].replace("/", "")}", "é{names[1].replace("/", "")}.md"]
+  link = each("[b](b.md)", "[b](<b>)", "<a href='/b.html'>")
+  after = Site(tree_of(["a.md", addresses.text(to)]))
+  text = page_of(concat([[0xe9], link])).repaired(Map.of_pairs([(parse("b.md"), to)]), after)
+  expect text[1..].is_ascii()
+  expect read(["a.md"], text, after).places_reached() == Set.of([to])
+}
+
 test "broken links are noted with their lines" {
   expect page_of("[d](d.md)\n[c](c.md)\n[e](e.md#x)").notes_on_broken_links() == [
     "a.md:1: d.md reaches no file, and is left as it is",
