@@ -8,6 +8,9 @@ import ./site { Reach, Site }
 import ./spans { Link, Span }
 import ./targets { Target }
 
+// Only these mean the same in every encoding.
+const ascii = ascii_set_where(c => c < 128)
+
 pub type Status = not_a_path | broken | working(Target, Reach)
 
 pub data PageLink { link: Link, status: Status }
@@ -51,14 +54,16 @@ pub fn Page.repaired(self, moved: Moves, after: Site) -> List<u8> {
   claim if succeeds { @is_repaired_by(result, moved, after) }
 
   address = moves.address_after(moved, @address)
+  is_utf8 = @text.utf8() is not none
   var changes = List<Edit>()
   for PageLink { link, status } in @links {
     :working(target, reach) = status else continue
     wanted = Reach { ..copy reach, place: place_after(moved, reach.place) }
     if after.leads_to(address, target, wanted.place) { continue }
+    path = after.path_to(address, wanted, target)
     changes.push(Edit {
       span: Span { start: link.span.start, end: link.span.start + target.path_size },
-      replacement: after.path_to(address, wanted, target).into_bytes(),
+      replacement: (if is_utf8 { path } else { path.percent_encode(ascii) }).into_bytes(),
     })
   }
 
