@@ -32,6 +32,10 @@ test "an outline may be empty, or come from Windows" {
   expect moves("\u{feff}a/\r\n  b.md\r\n") == ["b.md a/b.md"]
 }
 
+test "a comment may follow a page or a folder" {
+  expect moves("guide/  # was setup/\n  a.md -> start.md # was intro.md") == ["a.md guide/start.md"]
+}
+
 test "every mistake is reported with its line" {
   outline = "a.md\n  b.md\nguide\n../\n    c.md -> x/c.md\n  d.md\n.git/\ne.md -> e.txt"
   expect parse(outline) fails Refusal {
