@@ -36,6 +36,19 @@ test "a comment may follow a page or a folder" {
   expect moves("guide/  # was setup/\n  a.md -> start.md # was intro.md") == ["a.md guide/start.md"]
 }
 
+const comment_words: List<Text> = [" ", "#", "was", "old/", "c.md", " -> "]
+
+test "comments change nothing, and a name may still have a #" (picks: [List<u8>; 5]) {
+  lines = ["C# 1/", "  a.md", "  Issue #1.MD", "  step # 2/", "    x/#b.md -> no #3.markdown"]
+  commented = List.filled_by(lines.size, index => {
+    words = picks[index].map(pick => comment_words[Int(pick) % comment_words.size])
+    "{lines[index]}{if index % 2 == 0 { " " } else { "\t " }}#{words.join("")}"
+  })
+
+  expect moves(each(lines.join("\n"), commented.join("\n")))
+    == ["a.md C# 1/a.md", "Issue #1.MD C# 1/Issue #1.MD", "x/#b.md C# 1/step # 2/no #3.markdown"]
+}
+
 test "every mistake is reported with its line" {
   outline = "a.md\n  b.md\nguide\n../\n    c.md -> x/c.md\n  d.md\n.git/\ne.md -> e.txt"
   expect parse(outline) fails Refusal {
