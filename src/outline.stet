@@ -20,7 +20,7 @@ pub fn parse(outline: Str) -> List<Entry> {
   var entries = List<Entry>(), problems = List<Text>(), levels = List<Level>()
   var just_opened: Address? = some([])
   for index, line in outline.trim_prefix("\u{feff}").lines() {
-    item = line.trim()
+    item = without_comment(line).trim()
     if item.is_empty() or item.starts_with("#") { continue }
     {
       folder = folder_at(edit levels, line[..line.bytes.skip(0, blanks)], just_opened.take())
@@ -37,6 +37,17 @@ pub fn parse(outline: Str) -> List<Entry> {
 
   refuse_if_any(problems)
   entries
+}
+
+// A name may have a # in it, so a comment only begins after a whole folder or page, and a blank.
+fn without_comment(line: Str) -> Str {
+  for at in 1..line.size {
+    if line[at] != '#' or not blanks.has(line[at - 1]) { continue }
+    item = line[..at].trim_end()
+    if item.ends_with("/") or tree.kind_of_file(item) is :page { return item }
+  }
+
+  line
 }
 
 // Returns the folder of a line with this indent. `just_opened` is the one on the line before.
