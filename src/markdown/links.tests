@@ -50,6 +50,11 @@ test "footnotes and admonitions hold text" {
   expect targets("!!! note\n\n    [a](1)\n\n        [a](no)\n\nb\n\n    [a](no)") == "1"
 }
 
+test "an admonition needs no space, and a tab may be marked" {
+  expect targets("!!!note\n\n    [a](1)\n\n===+ \"b\"\n\n    [a](2)") == "1 2"
+  expect targets("!!!Careful!!!\n\n    [a](no)") == ""
+}
+
 test "front matter has no links, but text between two rules has" {
   expect targets("\u{feff}---\ntitle: '[a](no)'\n---\n[a]: 1") == "1"
   expect targets("---\n\n[a](1)\n\n---") == "1"
