@@ -133,6 +133,16 @@ fn code(edit rng: Rng, depth: Int) -> List<Line> {
   blocks(edit rng, depth - 1).map(line => Line { text: line.text.replace(link, decoy) })
 }
 
+fn admonition(edit rng: Rng) -> Text {
+  if rng.chance(0.3) {
+    return "==={one_of(edit rng, ["", "+", "!", "!+", "+!"])} \"a b\""
+  }
+
+  one_of(edit rng, ["!!!", "???", "???+"])
+    + one_of(edit rng, ["", " "])
+    + one_of(edit rng, ["note", "tip inline", "see-also \"Why?\""])
+}
+
 fn block(edit rng: Rng, kind: Block, depth: Int) -> List<Line> {
   match kind {
     :paragraph => paragraph(edit rng)
@@ -162,7 +172,9 @@ fn block(edit rng: Rng, kind: Block, depth: Int) -> List<Line> {
       nested(marker, " ".repeat(marker.size), lines)
     }
     :footnote => nested("[^a]: ", "    ", lines_of("$\n") + blocks(edit rng, depth - 1))
-    :admonition => nested("!!! ", "    ", lines_of("note\n") + blocks(edit rng, depth - 1))
+    :admonition => {
+      nested("", "    ", lines_of("{admonition(edit rng)}\n") + blocks(edit rng, depth - 1))
+    }
   }
 }
 
