@@ -89,9 +89,20 @@ pub fn footnote_marker(rest: [u8]) -> Size? {
   if close > 2 and rest[close..].starts_with("]:") { close + 2 } else { none }
 }
 
+const tab_flags = ascii_set("+!")
+const kind_bytes = ascii_set_where(c => c.is_letter() or c.is_digit() or c is '-' | '_' | ' ')
+
 // In MkDocs, the indented lines below an admonition or a tab are text and not code.
 pub fn is_admonition(rest: [u8]) -> Bool {
-  ["!!! ", "??? ", "???+ ", "=== \""].any(marker => rest.starts_with(marker))
+  if rest.starts_with("===") { return rest[rest.skip(3, tab_flags)..].starts_with(" \"") }
+  after = rest.strip_prefix("!!!")
+    else rest.strip_prefix("???+")
+    else rest.strip_prefix("???")
+    else return false
+
+  // With no space it may just be shouting, unless only its kind and its title follow.
+  (kind, _) = after.cut('"')
+  after.starts_with(" ") or (not kind.is_empty() and kind.skip(0, kind_bytes) == kind.size)
 }
 
 // Returns the offsets of the pipes that divide a table's row.
