@@ -1,5 +1,6 @@
 import server/scenarios { run_command }
 import ./browser { folders_above }
+import ./helpers
 import ./main
 import ./sprawl { Snapshot, Sprawl }
 
@@ -94,4 +95,15 @@ test "a preview changes nothing, and shows just what applying then does" (seed: 
     needed = after.files.keys().flat_map(path => folders_above(path))
     expect after.folders.difference(before.folders).all(folder => needed.has(folder))
   })
+}
+
+fn preview_of(page: Str) -> Text {
+  before = helpers.docs_of([("a.md", page), ("b.md", "")])
+  text(before, plan.make(before, "x/\n  a.md\nb.md"))
+}
+
+test "lines that end with CR alone are shown and numbered one by one" {
+  shown = preview_of("one\r[b](b.md)\r[c](c.md)\r`./b.md`")
+  expect shown.contains("\n    2 - [b](b.md)\n    2 + [b](../b.md)\n")
+  expect shown.contains("a.md:3: c.md") and shown.contains("a.md:4: ./b.md")
 }
