@@ -1,19 +1,25 @@
+import random
 import server/scenarios { run_command }
 import ./browser { folders_above }
 import ./helpers
 import ./main
+import ./samples
 import ./sprawl { Snapshot, Sprawl }
 
 fn as_shown(line: Str) -> Text {
   printf.replace_control_chars(line.trim_end().replace("\t", "    "))
 }
 
+fn lines_in(page: Str) -> List<Text> {
+  page.replace("\r\n", "\n").replace("\r", "\n").split('\n').map(line => "{line}")
+}
+
 // Describes what happened to a file, from its text before and after alone.
 fn file_change(from: Str, to: Str, old_text: Str, new_text: Str) -> Text? {
   if from == to and old_text == new_text { return none }
   var change = if from == to { "edit {from}" } else { "move {from} -> {to}" }
-  old_lines = old_text.split('\n').list()
-  new_lines = new_text.split('\n').list()
+  old_lines = lines_in(old_text)
+  new_lines = lines_in(new_text)
   expect old_lines.size == new_lines.size
   for index, line in old_lines {
     if line == new_lines[index] { continue }
@@ -106,4 +112,12 @@ test "lines that end with CR alone are shown and numbered one by one" {
   shown = preview_of("one\r[b](b.md)\r[c](c.md)\r`./b.md`")
   expect shown.contains("\n    2 - [b](b.md)\n    2 + [b](../b.md)\n")
   expect shown.contains("a.md:3: c.md") and shown.contains("a.md:4: ./b.md")
+}
+
+test "the whole preview is the same for any line ending" (seed: u64) {
+  var rng = random.new(seed)
+  link = samples.one_of(edit rng, ["b.md", "c.md", "../outside"])
+  page = samples.page(edit rng).replace(samples.link, link).replace(samples.decoy, "./b.md")
+  lines = lines_in("{page}\n<a href='../out\nside'>")
+  expect preview_of(lines.join(each("\r\n", "\r"))) == preview_of(lines.join("\n"))
 }
