@@ -22,7 +22,7 @@ pub fn notes_on(
 ) -> List<Text> {
   var notes = List<Text>(), line = 1, at: Size = 0
   for gap_end in skipped + [Span { start: text.size, end: text.size }] {
-    for index, part in text[at..gap_end.start].split('\n').list() {
+    for index, part in spans.split_lines(text[at..gap_end.start]) {
       if index > 0 { line += 1 }
       for word in part.split_where(c => not is_path_byte(c)) {
         if not word.has('.') { continue }

@@ -4,6 +4,7 @@ import ./addresses
 import ./docs { Docs }
 import ./plan { Plan }
 import ./redirects
+import ./spans { split_lines }
 
 pub fn text(docs: Docs, plan: Plan) -> Text {
   var lines = List<Text>()
@@ -36,8 +37,8 @@ pub fn text(docs: Docs, plan: Plan) -> Text {
 // A repair never adds or removes a line break, so the lines pair up.
 fn changed_lines(before: [u8], after: [u8]) -> List<Text> {
   var shown = List<Text>()
-  new_lines = after.split('\n').list()
-  for index, line in before.split('\n').list() {
+  new_lines = split_lines(after)
+  for index, line in split_lines(before) {
     if line == new_lines[index] { continue }
     number = "{index + 1}".pad_start(5)
     shown.push("{number} - {line.trim_end().utf8_lossy()}")

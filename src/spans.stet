@@ -25,6 +25,26 @@ pub fn run_end(text: [u8], at: Size, byte: u8) -> Size {
   end
 }
 
+pub const line_breaks = ascii_set("\r\n")
+
+pub fn line_at(page: [u8], start: Size) -> Span {
+  Span { start, end: start + (page[start..].find_in(line_breaks) else page.size - start) }
+}
+
+pub fn next_line(page: [u8], line: Span) -> Size {
+  if page[line.end..].starts_with("\r\n") { line.end + 2 } else { min(line.end + 1, page.size) }
+}
+
+// Divides text at each LF, CR LF or CR, so there's one more part than there are line breaks.
+pub fn split_lines(text: [u8]) -> List<[u8]> {
+  var line = line_at(text, 0), lines = List<[u8]>()
+  loop {
+    lines.push(line.of(text))
+    if line.end == text.size { return lines }
+    line = line_at(text, next_line(text, line))
+  }
+}
+
 const scheme_bytes = ascii_set_where(c => c.is_letter() or c.is_digit() or c is '+' | '-' | '.')
 
 // Says whether a target begins as `https:` and `mailto:` do.

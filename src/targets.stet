@@ -23,7 +23,7 @@ pub fn read(written: [u8], syntax: Syntax) -> Target? {
     return none
   }
 
-  if written[..path_size].has('\n') { return none }
+  if written[..path_size].find_in(spans.line_breaks) is not none { return none }
   names = path.split('/').map(name => system.decode_file_name(name.percent_decode() else copy name))
   Target {
     path_size,

@@ -1,5 +1,5 @@
 // Divides a page into the regions that may hold links, and so leaves out its blocks of code.
-import /src/spans { Span }
+import /src/spans { Span, line_at, next_line }
 import ./inlines
 import ./lines { Fence, HtmlEnd, Line, code_indent }
 
@@ -35,16 +35,6 @@ pub fn layout_of(page: [u8]) -> Layout {
 
   parser.close_leaf()
   take parser.layout
-}
-
-const line_breaks = ascii_set("\r\n")
-
-fn line_at(page: [u8], start: Size) -> Span {
-  Span { start, end: start + (page[start..].find_in(line_breaks) else page.size - start) }
-}
-
-fn next_line(page: [u8], line: Span) -> Size {
-  if page[line.end..].starts_with("\r\n") { line.end + 2 } else { min(line.end + 1, page.size) }
 }
 
 // Skips a byte-order mark and front matter. YAML's may end with dots in place of its dashes.
