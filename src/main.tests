@@ -132,3 +132,13 @@ test "running it again after exit code 3 doesn't trade two pages back" with scen
     }
   })
 }
+
+test "a move is refused while one in a folder inside DOCS is unfinished" with scenarios {
+  with_example(() => {
+    write_file("docs/api/.docmove-work/old-0", "[a](../old/a.md)")
+    expect run_command("docs outline --apply") == CommandResult {
+      exit_code: 1,
+      stderr: "docmove: a move in api was interrupted: run with --apply on that folder first\n",
+    }
+  })
+}
