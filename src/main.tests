@@ -142,3 +142,19 @@ test "a move is refused while one in a folder inside DOCS is unfinished" with sc
     }
   })
 }
+
+test "whatever stops a move in an inner folder, a move around it breaks no link" with scenarios {
+  files: List<(Str, [u8])> = [
+    ("inner", "a.md -> c.md"),
+    ("outer", "guide/\n  b.md"),
+    ("docs/api/a.md", "[b](../b.md)"),
+    ("docs/b.md", ""),
+  ]
+  with_files(files, () => {
+    simulate(() => { _ = run_command("docs/api inner --apply") })
+    _ = run_command("docs outer --apply")
+    expect run_command("docs/api inner --apply").exit_code == 0
+    expect run_command("docs outer --apply").exit_code == 0
+    expect read_file("docs/api/c.md") == "[b](../guide/b.md)"
+  })
+}
