@@ -4,6 +4,7 @@ import io
 import system
 import ./addresses { Address }
 import ./mentions
+import ./problems { refusal }
 import ./redirects
 import ./symlinks { Symlinks }
 import ./tree { Tree }
@@ -21,6 +22,12 @@ pub fn read(folder: io.Folder, home: Address) -> Docs {
   var docs = Docs { tree: Tree { home } }
   for entry in folder.walk(enter: path => not is_skipped(path)) {
     address = addresses.parse(entry.name)
+    if addresses.name_of(address) == tree.work_folder {
+      // The pages that it holds wouldn't be repaired.
+      inner = addresses.text(addresses.folder_of(address))
+      fail refusal("a move in {inner} was interrupted: run with --apply on that folder first")
+    }
+
     kind: tree.Kind = match entry.stat.kind {
       _ if is_skipped(entry.name) => :opaque
       :folder => :folder
