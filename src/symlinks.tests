@@ -16,6 +16,18 @@ test "a file can't move away from a symbolic link to it, or to a folder above it
   }
 }
 
+test "after a symbolic link, .. starts from where that leads" {
+  var before = docs_of([("v2/a.md", ""), ("v2/x/b.txt", "")])
+  for (name, path) in [("current", "v2/x"), ("latest.md", "current/../a.md")] {
+    before.tree.add([name], :opaque)
+    before.symlinks[[name]] = path
+  }
+
+  expect plan.make(before, "v2/a.md") fails Refusal {
+    problems: ["v2/a.md can't move, as the symbolic link latest.md leads to it"],
+  }
+}
+
 test "other symbolic links are only noted" {
   expect plan_with_symlink_to(each("../b.md", "../../v2", "/v2/a.md")).notes
     == ["x/latest is a symbolic link, so any page behind it isn't read"]
