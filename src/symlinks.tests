@@ -1,4 +1,9 @@
+import file_details
+import io
+import system { FakeDisk }
+import ./docs
 import ./helpers { docs_of }
+import ./journal
 import ./plan
 import ./problems { Refusal }
 
@@ -39,4 +44,33 @@ test "a short link reaches a page that's a symbolic link" {
   before.tree.add(["s", "index.md"], :opaque)
   planned = plan.make(before, "x/\n  a.md\n  s/README.md")
   expect planned.rewrites.get(["a.md"])?.utf8_lossy() == "[c](../changes) [s](../s/)"
+}
+
+// Most of these lead somewhere from the top, or from v/.
+const routes: List<Text> = [".", "..", "v", "v/w", "../v", "w", "one", "one/..", "../one", "v/two"]
+
+type Pick = Int where 0 <= it < 10
+
+fn text_at(path: Str) -> Text? {
+  io.read_text(system.any_path("docs/{path}")) catch _ { return none }
+}
+
+test "every symbolic link reads the same afterward, or the move is refused" (picks: [Pick; 3])
+    with Fs, Disk, FileInfo, FileControl = FakeDisk.new() {
+  for page in ["a.md", "v/a.md", "v/w/a.md", "x/a.md"] { Fs.files["docs/{page}"] = copy page.bytes }
+  paths = [routes[picks[0]], routes[picks[1]], "{routes[picks[2]]}/a.md"]
+  for index, name in ["one", "v/two", "last.md"] {
+    file_details.make_symlink(system.any_path(paths[index]), system.any_path("docs/{name}"))
+  }
+
+  ways_in = ["one/a.md", "v/two/a.md", "last.md"]
+  texts = ways_in.map(path => text_at(path))
+  folder = io.Folder.open_to_edit("docs")
+  before = docs.read(folder, ["here", "docs"])
+  planned = plan.make(before, "y/\n  {each("a.md", "v/a.md", "v/w/a.md")}") catch Refusal(_) {
+    return
+  }
+
+  journal.apply(folder, planned.change(before))
+  for index, path in ways_in { expect texts[index] is none or text_at(path) == texts[index] }
 }
