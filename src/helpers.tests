@@ -13,7 +13,9 @@ pub fn docs_of(files: [(Str, Str)]) -> Docs {
     built.tree.add(address, kind)
     if kind is :page { built.pages[address] = copy contents.bytes }
     if path == "redirects.txt" { built.redirect_list = contents }
-    if path.ends_with(".yml") { built.other_texts[address] = copy contents.bytes }
+    if path.ends_with(".yml") or path.ends_with(".svg") {
+      built.other_texts[address] = copy contents.bytes
+    }
   }
 
   built

@@ -18,3 +18,25 @@ test "a stale path outside a link is noted" {
 test "a path that stays good, a bare word and the outline itself aren't" {
   expect notes("![](p.png) ./p.png part.c ../site.yml x.md", "new/\n  old/a.md").is_empty()
 }
+
+test "a stale path in a template is noted" {
+  expect notes(`![](p.png) <img src="{{ site.baseurl }}/old/p.png"> [a]({{base}}/old/a.html)`) == [
+    "old/a.md:1: /old/p.png will be out of date, but isn't a link",
+    "old/a.md:1: /old/a.html will be out of date, but isn't a link",
+  ]
+}
+
+test "so is a picture that its page leaves behind, and a link in a drawing that moves" {
+  expect notes("---\ncover: p.png\n---")
+    == ["old/a.md:2: p.png will be out of date, but isn't a link"]
+  before = docs_of([("a.md", "![](i/d.svg)"), ("i/d.svg", `<a href="b.md">`), ("i/b.md", "")])
+  expect plan.make(before, "a.md\ni/\n  i/b.md").notes
+    == ["i/d.svg:1: b.md will be out of date, but isn't a link"]
+}
+
+test "a page that isn't UTF-8 is noted, as Shift JIS can hide a link" {
+  var before = docs_of([("a.md", ""), ("b.md", "")])
+  before.pages[["a.md"]] = concat(["[", [0x95, 0x5c], "](b.md)"])
+  expect plan.make(before, "x/\n  a.md\nb.md").notes
+    == ["a.md isn't UTF-8, so a link in it may be missed"]
+}
