@@ -1,3 +1,6 @@
+import io
+import system { FakeDisk }
+import ./docs
 import ./helpers { docs_of }
 import ./plan
 
@@ -39,4 +42,31 @@ test "a page that isn't UTF-8 is noted, as Shift JIS can hide a link" {
   before.pages[["a.md"]] = concat(["[", [0x95, 0x5c], "](b.md)"])
   expect plan.make(before, "x/\n  a.md\nb.md").notes
     == ["a.md isn't UTF-8, so a link in it may be missed"]
+}
+
+// Each has a file in x/ that names another at the @, in a way that can't be repaired.
+const hiding_places: List<(Text, Text)> = [
+  ("b.md", "---\nsee: @\n---"),
+  ("b.md", "`@`"),
+  ("b.md", "See @."),
+  ("b.md", `[a]({{base}}@#top)`),
+  ("b.md", `[a]({{ base }}@)`),
+  ("b.md", `<a href="{%link @%}">`),
+  ("b.html", `<a href="@">`),
+  ("b.css", "url(@)"),
+  ("b.svg", `<image href="@"/>`),
+]
+
+test "however a file is named with its extension, there's a note just if it moves"
+    with Fs, Disk, FileInfo, FileControl = FakeDisk.new() {
+  (name, text) = hiding_places[each(0..hiding_places.size)]
+  path = each("../", "/", "/docs/", "../../docs/", "")
+    + each("old/a%20b.md", "old/a%20b.html", "old/p.png")
+  Fs.files["docs/x/{name}"] = text.replace("@", path).into_bytes()
+  Fs.files["docs/old/a b.md"] = copy "![](p.png)".bytes
+  Fs.files["docs/old/p.png"] = []
+  before = docs.read(io.Folder.open_to_read("docs"), ["here", "docs"])
+  note = ": {path} will be out of date, but isn't a link"
+  expect plan.make(before, "new/\n  old/a b.md").notes.count(found => found.ends_with(note)) == 1
+  expect not plan.make(before, "").notes.any(found => found.ends_with(note))
 }
