@@ -44,7 +44,7 @@ pub fn read(folder: io.Folder, home: Address) -> Docs {
 
     if kind is :other_file and entry.name == redirects.file_name {
       docs.redirect_list = folder.read_text(entry.name)
-    } else if kind is :other_file and mentions.is_worth_searching(entry.name) {
+    } else if kind is :other_file | :picture and mentions.is_worth_searching(entry.name) {
       docs.other_texts[address] = folder.read(entry.name)
     }
   }

@@ -1,33 +1,32 @@
 // Notes the paths that a move makes stale but that aren't link targets, and so mustn't be changed.
-// They may be in front matter, a code sample, a site's settings or a page in another format.
-import ./addresses { Address, Route, folder_of }
+// They may be in front matter, a code sample, a template, a drawing, a site's settings or a page in
+// another format.
+import ./addresses { Address, Route, name_of }
 import ./moves { Moves, address_after }
+import ./site { Site }
 import ./spans { Span }
-import ./tree { Tree }
+import ./targets { Target }
+import ./tree
 
 const text_extensions: List<Text> = [
-  "adoc", "css", "htm", "html", "js", "json", "mdx", "rst", "scss", "toml", "ts", "txt", "yaml",
-  "yml",
+  "adoc", "css", "htm", "html", "js", "json", "mdx", "rst", "scss", "svg", "toml", "ts", "txt",
+  "yaml", "yml",
 ]
 
 pub fn is_worth_searching(name: Str) -> Bool { text_extensions.has(tree.extension_of(name)) }
 
-// `skipped` has the file's link targets, in order.
-pub fn notes_on(
-  file: Address,
-  text: [u8],
-  skipped: [Span],
-  moved: Moves,
-  before: Tree,
-) -> List<Text> {
+pub data Search { moved: read Moves, before: read Site, after: read Site }
+
+// `skipped` has the targets that are read as links, in order.
+pub fn Search.notes_on(self, file: Address, text: [u8], skipped: [Span]) -> List<Text> {
   var notes = List<Text>(), line = 1, at: Size = 0
   for gap_end in skipped + [Span { start: text.size, end: text.size }] {
     for index, part in spans.split_lines(text[at..gap_end.start]) {
       if index > 0 { line += 1 }
       for word in part.split_where(c => not is_path_byte(c)) {
         if not word.has('.') { continue }
-        path = without_full_stop(word).utf8_lossy()
-        if goes_stale(path, file, moved, before) {
+        path = without_ending(word).utf8_lossy()
+        if @goes_stale(path, file) {
           notes.push("{addresses.text(file)}:{line}: {path} will be out of date, but isn't a link")
         }
       }
@@ -40,22 +39,38 @@ pub fn notes_on(
 }
 
 fn is_path_byte(c: u8) -> Bool {
-  c.is_letter() or c.is_digit() or c >= 128 or c is '-' | '_' | '.' | '/' | '+' | '@'
+  c.is_letter() or c.is_digit() or c >= 128 or c is '-' | '_' | '.' | '/' | '+' | '@' | '%'
 }
 
-fn without_full_stop(word: [u8]) -> [u8] { word.strip_suffix(".") else word }
+// A path may end a sentence, or a template's tag.
+fn without_ending(word: [u8]) -> [u8] {
+  word.strip_suffix(".") else word.strip_suffix("%") else word
+}
 
 // The path may start at the file's folder or at the top.
-fn goes_stale(path: Str, file: Address, moved: Moves, before: Tree) -> Bool {
-  route = Route.of_names(addresses.parse(path))
-  place = addresses.follow(folder_of(file), route)
-  is_file = place.ups == 0 and before.entries.get(place.names) is some(kind) and kind is not :folder
-  if is_file and not path.starts_with("/") {
-    // A bare name such as README.md is often just a word, so it only counts if that file moves.
-    if not path.has('/') and not moved.has(place.names) { return false }
-    folder = copy folder_of(address_after(moved, file))
-    return addresses.follow(folder, route) != Route { names: address_after(moved, place.names) }
+fn Search.goes_stale(self, path: Str, file: Address) -> Bool {
+  is_bare = not path.has('/')
+  kind = tree.kind_of_file(path)
+  if is_bare and kind is :other_file and not path.ends_with(".html") { return false }
+  target = targets.read(path, :markdown) else return false
+  named = @file_named(file, target)
+    else return @file_named([name_of(file)], target) is some(from_top) and @moved.has(from_top)
+
+  // In a page, a bare name such as README.md is often just a word, so it only counts if that moves.
+  if is_bare and kind is not :picture and @before.tree.is_page(file) and not @moved.has(named) {
+    return false
   }
 
-  route.ups == 0 and moved.has(route.names)
+  place = Route { names: address_after(@moved, named) }
+  not @after.leads_to(address_after(@moved, file), target, place)
+}
+
+// Too many words look like a path with no extension, or like one that only nearly works.
+fn Search.file_named(self, file: Address, target: Target) -> Address? {
+  reach = try @before.reach(file, target)
+  is_file = reach.place.ups == 0
+    and @before.tree.entries.get(reach.place.names) is some(kind)
+    and kind is not :folder
+  is_exact = reach.form is :full | :as_html and @before.leads_to(file, target, reach.place)
+  if is_file and is_exact { reach.place.names } else { none }
 }

@@ -1,31 +1,32 @@
 // What the writer may want to look at before applying a plan.
 import ./addresses { Address, text }
 import ./docs { Docs }
-import ./mentions
+import ./mentions { Search }
 import ./moves { Moves }
 import ./pages { Page }
 import ./redirects { Redirects }
 
-pub fn on_page(page: Page, places: Moves, moved: Moves, before: Docs) -> List<Text> {
+pub fn on_page(page: Page, places: Moves, search: Search) -> List<Text> {
   var notes = List<Text>()
   if not places.has(page.address) {
     notes.push("{text(page.address)} isn't in the outline, and stays")
   }
 
-  targets = page.links.map(each_link => each_link.link.span)
-  notes
-    + page.notes_on_broken_links()
-    + mentions.notes_on(page.address, page.text, targets, moved, before.tree)
+  if page.text.utf8() is none {
+    notes.push("{text(page.address)} isn't UTF-8, so a link in it may be missed")
+  }
+
+  paths = page.links.filter(each_link => each_link.status is not :not_a_path)
+  targets = paths.map(each_link => each_link.link.span)
+  notes + page.notes_on_broken_links() + search.notes_on(page.address, page.text, targets)
 }
 
-pub fn on_other_files(before: Docs, moved: Moves, outline: Str) -> List<Text> {
+pub fn on_other_files(before: Docs, search: Search, outline: Str) -> List<Text> {
   var notes = before.symlinks.map(
     (symlink, _) => "{text(symlink)} is a symbolic link, so any page behind it isn't read"
   )
   for file, contents in before.other_texts {
-    if contents != outline.bytes {
-      notes.append(mentions.notes_on(file, contents, [], moved, before.tree))
-    }
+    if contents != outline.bytes { notes.append(search.notes_on(file, contents, [])) }
   }
 
   notes

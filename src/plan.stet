@@ -2,6 +2,7 @@
 import ./addresses { Address }
 import ./docs { Docs }
 import ./journal { Change, FileChange }
+import ./mentions { Search }
 import ./moves { Moves }
 import ./notes
 import ./outline
@@ -64,8 +65,9 @@ pub fn make(docs: Docs, outline_text: Str) -> Plan {
   list = redirects.write(docs.redirect_list, later)
   if list != docs.redirect_list { rewrites[[redirects.file_name]] = list.into_bytes() }
 
-  all_notes = all_pages.flat_map(page => notes.on_page(page, places, moved, docs))
-    + notes.on_other_files(docs, moved, outline_text)
+  search = Search { moved, before, after }
+  all_notes = all_pages.flat_map(page => notes.on_page(page, places, search))
+    + notes.on_other_files(docs, search, outline_text)
     + notes.on_reused_addresses(page_moves, earlier)
     + kept_folders.map((folder, page) => notes.on_kept_folder(folder, page))
   emptied_folders =
