@@ -35,6 +35,27 @@ pub fn make(docs: Docs, outline_text: Str) -> Plan {
     last redirects.updated returned made and made == written
   }
 
+  // The redirects are worked out from all the pages that move, and the plan makes those moves.
+  claim before redirects.updated(_, moved_pages, _) {
+    last moves.of_pages returned chosen and chosen == moved_pages
+  }
+
+  claim if succeeds { redirects.write called }
+  claim if succeeds {
+    last moves.of_pages returned chosen
+      and every page, to in chosen { result.moves.get(page) == to }
+  }
+
+  // The pictures are placed by where those pages go, and the plan moves them there.
+  claim before pictures.place(_, moved_pages, _) {
+    last moves.of_pages returned chosen and chosen == moved_pages
+  }
+
+  claim if succeeds {
+    last pictures.place returned placed
+      and every picture, to in placed { result.moves.get(picture) == to }
+  }
+
   // Nothing that moves gets the same address as anything else.
   claim if succeeds { moves.land_apart(result.moves, docs.tree) }
 
