@@ -53,8 +53,9 @@ fn Search.goes_stale(self, path: Str, file: Address) -> Bool {
   kind = tree.kind_of_file(path)
   if is_bare and kind is :other_file and not path.ends_with(".html") { return false }
   target = targets.read(path, :markdown) else return false
+  at_top: Address = [name_of(file)]
   named = @file_named(file, target)
-    else return @file_named([name_of(file)], target) is some(from_top) and @moved.has(from_top)
+    else return @file_named(at_top, target) is some(from_top) and @moved.has(from_top)
 
   // In a page, a bare name such as README.md is often just a word, so it only counts if that moves.
   if is_bare and kind is not :picture and @before.tree.is_page(file) and not @moved.has(named) {
