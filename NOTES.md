@@ -7,6 +7,24 @@
 - **May `Guide/` be made beside `guide/`?** It's refused on any disk, since a Mac would merge them,
   and leave links and redirects that break once they're published.
 - **Do pictures get redirects?** No, since every redirect has to reach a page.
+- **Does `examples/` mean the folder or `examples.md`, if both exist and the folder has no index?**
+  It's taken to mean the page, as on a generated site. On GitHub it means the folder, and there the
+  link can break or change with no note.
+- **Are links relative to the file, or to its published address?** To the file. So `../b/`, written
+  for a site that serves `a.md` as `a/`, isn't repaired. On a top page it seems to leave DOCS, and
+  gets no note.
+- **Does a page `start.md` take the address of a redirect from `/start` or `/start/`?** It doesn't:
+  the redirect stays, with no note, and the host decides which wins. Dropping it would forget an
+  old address.
+- **Should a broken link stop a move?** It's only noted. It may come to reach some other file by
+  chance, and a later run then counts it as a use of that picture.
+- **Should pages in Shift JIS, GBK or Big5 be refused?** They're only noted, like any page that
+  isn't UTF-8. Some of their letters look like Markdown's marks, and can hide a link.
+- **What of a `redirects.txt` in a folder inside DOCS?** It isn't updated or noted. So after a run
+  on docs/ and another on the whole repository, the first list can lead to pages that have gone.
+- **May it look outside DOCS?** It doesn't. So it can't tell that a link or a symbolic link comes
+  back in through a symbolic link out there, and can break it. Nor can it see an unfinished move in
+  a folder above DOCS.
 
 ## Rules that must always hold
 1. Every link that worked before reaches the same page and heading afterward.
@@ -18,8 +36,10 @@
 
 ## Other rules
 - A page is a `.md` or `.markdown` file. It's read as CommonMark, with GitHub's tables and
-  footnotes, front matter, and MkDocs's admonitions. It may be in any encoding that extends ASCII,
-  and one in UTF-16 is refused.
+  footnotes, front matter, and MkDocs's admonitions. One in UTF-16 is refused. In any other that
+  isn't UTF-8, a path is still read as UTF-8, and a new one is written in ASCII with `%` escapes.
+- In the outline, a comment fills a line, or follows a page or a folder and a blank. Any other `#`
+  is part of a name.
 - `.git` and `node_modules` aren't read.
 - A picture is known by its extension. Any link to it is a use, and one with no users stays.
   Pictures are placed even if their users don't move. Other files never move.
@@ -34,15 +54,18 @@
 - A link that only worked through a redirect, or on a disk that ignores case, is rewritten to work
   without them.
 - A link that begins with `/` starts at DOCS, or failing that at a folder above it. One such as
-  `/docs/a.md` becomes relative if it would otherwise reach a `docs/a.md` inside DOCS.
+  `/docs/a.md` becomes relative if it would otherwise reach a `docs/a.md` inside DOCS, or a redirect
+  from there.
 - A folder's index page is `index.md`, `_index.md`, `README.md` or `readme.md`, in that order.
 - A folder that the moves empty is removed, unless a page links to it. The preview lists those.
 - Symbolic links aren't followed or changed. A move is refused if one leads to the file, or to a
-  folder above it.
+  folder above it. One with a page's name can be linked to as a page can.
 - A redirect that leads to no page, loops or contradicts another is refused, for the writer to
   correct. One from an address that has a page is dropped.
-- An outline may name a page by an old address, so applying it twice does nothing more. The
+- An outline may name a page by an old address, so applying it twice moves no more pages. The
   exception is one that gives a page another's address: a second run is refused, or if the pages
   just trade places, trades them back.
 - After an interruption, `--apply` either finishes that move and stops, or undoes it and starts
-  again. A preview is refused until then.
+  again. Until then a preview is refused, and so is any run on a folder above. A crash after the
+  very last step leaves no trace, so the next run counts as a second one. One just before that
+  leaves `.docmove-done`, which the next `--apply` clears.

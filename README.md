@@ -16,8 +16,8 @@ To try it on a copy of the example:
     tmp/docmove tmp/docs example/outline.txt --apply
 
 It exits with 0 if all went well, 1 if it refused, 2 for a wrong argument or a file error, and 3 if
-a move is unfinished. After 3 or a crash, run it with `--apply` again, and don't delete
-`DOCS/.docmove-work`, which holds your files until then.
+a move is unfinished. After 3 or a crash, run it with `--apply` again on the same DOCS, and don't
+delete `DOCS/.docmove-work`, which holds your files until then.
 
 ## The outline
 A line that ends with `/` is a folder, and the lines indented below it are what goes in it. Any other
@@ -38,11 +38,14 @@ It repairs inline links, pictures, `[label]: target` definitions, and HTML's `hr
 `poster` and `data`. A link may name a page as `a.md`, `a`, `a.html` or `/guide/a.md`, or an index
 page by its folder, and keeps that style where it can.
 
-Code, front matter and files that aren't Markdown are never edited. The preview has a note for the
-paths that it finds going out of date there, and for each link that was already broken.
+Code, front matter, templates such as `{{ site.baseurl }}/a.html` and files that aren't Markdown are
+never edited. The preview has a note for the paths that it finds going out of date there, and for
+each link that was already broken. It only finds paths that have an extension and no spaces, in
+pages and in common kinds of text file inside DOCS, so check your site's navigation yourself.
 
 ## Redirects
-`DOCS/redirects.txt` has a line for each old address of a page. You may add lines and `#` comments.
+`DOCS/redirects.txt` has a line for each old address of a page. You may add others, and comment
+lines that begin with `#`.
 
     /setup/install.md /getting-started/install.md
 
@@ -54,13 +57,13 @@ Proved, for every input:
 - In a plan, no page or picture gets the same address as another that moves, or as any file or
   folder that's there and doesn't move. Which names count as the same apart from case is only
   tested. So is keeping clear of new folders and of a new `redirects.txt`, and carrying out the plan.
-- Each picture is placed in the deepest folder that holds all its users' folders, even if it has to
-  be numbered, and one with no users stays. Finding its users is only tested.
+- The plan puts each picture in the deepest folder that holds all its users' folders, even if it has
+  to be numbered. Finding its users is only tested.
 - In the updated redirects, each reaches a live page in one hop, and each old address leads to the
   same page as before unless a page now has it. There are no others: each is from the address of a
   page that moves, or from one that the list already had. That the moved pages are among the live
-  ones is checked on every run. Parsing the list, following its chains to the right page without
-  dropping one, and writing it are only tested.
+  ones is checked on every run. Working out which pages are live, parsing the list, following its
+  chains to the right page without dropping one, and writing it are only tested.
 - Without `--apply`, files are only read, and the folder locked.
 
 Checked on every run, before anything is written: each page's new text is parsed again. Every link
@@ -75,8 +78,9 @@ Only tested:
   those that work through a redirect or in another case, and those that leave DOCS.
 - That an outline is refused for a clash of names only when there is one.
 - That the preview shows just the moves, changed lines and removed folders that applying makes, on
-  generated documentation. Its notes, and symbolic links, have only fixed cases.
+  generated documentation. Its notes are tried on a table of paths and places.
+- That no symbolic link breaks, on generated chains of them that stay inside DOCS.
 - That no file is lost or overwritten, with a simulated crash, power cut or disk error at each step,
-  and with two runs at once. These use fixed trees.
+  and with two runs at once. These use fixed trees. Disk errors are also tried on generated ones.
 - The rules for links, text, pictures and redirects together, on generated documentation, on a
   simulated disk that ignores case, and on a tree of 5,000 pages.
