@@ -1,7 +1,9 @@
 // Checks the spec's rules on made-up documentation with every form of link, in any kind of block.
+import random
 import server/scenarios { main_host, run_command }
-import ./browser { Browser, decoded, folder_of, folders_above, is_page }
+import ./browser { Browser, decoded, encoded, folder_of, folders_above, is_page }
 import ./main
+import ./samples
 import ./sprawl { File, Snapshot, Sprawl, is_alike }
 
 // Returns the paths of the file's links. Every byte around them has to be as it was.
@@ -130,5 +132,55 @@ test "the rules hold if a disk error stops the move, and it's run again" (seed: 
     main_host().edit_disk(disk => { disk.failing_changes = [] })
     if run.exit_code != 0 { expect run_command("docs outline --apply").exit_code == 0 }
     check_rules(before, sprawl.snapshot())
+  })
+}
+
+test "a move is refused just if an inner list leads to the page" (seed: u64) with scenarios {
+  var before = sprawl.new(seed), rng = random.new(seed)
+  paths = before.files.map(file => copy file.path)
+  folder = samples.one_of(edit rng, paths.flat_map(path => folders_above(path)))
+  if folder.is_empty() { return }
+
+  // Some of these name nothing from that folder, though they would from the top.
+  inside = paths.filter(path => path.starts_with("{folder}/"))
+  destinations = [samples.one_of(edit rng, inside), samples.one_of(edit rng, paths)].map(path => {
+    below = path.trim_prefix("{folder}/")
+    encoded(samples.one_of(edit rng, [below, below, below.trim_suffix(".md"), folder_of(below)]))
+  })
+
+  others = paths
+    .map(path => encoded(path.trim_prefix("{folder}/")))
+    .flat_map(path => ["# /{path}", "/{path} /gone.md", "/old /{path} 301", "/old {path}"])
+  lines = destinations.map(to => "/old /{to}") + others + ["\n{paths.size}"]
+  list = "{folder}/redirects.txt"
+  start = samples.one_of(edit rng, ["", "\u{feff}"])
+  before.files.push(File { path: list, parts: [start + lines.join("\r\n")] })
+  if before.has_clash() { return }
+
+  // A destination is read with the list's folder as the top, so it names nothing outside that.
+  links = destinations.map(to => "{"{encoded(folder)}/{to}".trim_suffix("/")}")
+  old_site = Browser { files: inside, folders: [] }
+  problems = before.files
+    .filter(file => file.path_in_outline() != file.path)
+    .filter(page => links.any(link => old_site.reached("", link) == page.path))
+    .map(page => "docmove: {page.path} can't move, as a redirect in {list} leads to it")
+  scenarios.run(main.main, autostart: false, () => {
+    before.write()
+    untouched = sprawl.snapshot()
+    run = run_command("docs outline --apply")
+    after = sprawl.snapshot()
+    expect run.stderr.lines().map(line => copy line).sorted() == problems.sorted()
+    if not problems.is_empty() {
+      expect run.exit_code == 1 and after == untouched
+      return
+    }
+
+    check_rules(before, after)
+    new_site = Browser { files: after.files.keys(), folders: [] }
+    for link in links {
+      if old_site.reached("", link) is some(page) and is_page(page) {
+        expect new_site.reached("", link) is some(found) and is_page(found)
+      }
+    }
   })
 }
