@@ -20,8 +20,9 @@
   chance, and a later run then counts it as a use of that picture.
 - **Should pages in Shift JIS, GBK or Big5 be refused?** They're only noted, like any page that
   isn't UTF-8. Some of their letters look like Markdown's marks, and can hide a link.
-- **What of a `redirects.txt` in a folder inside DOCS?** It isn't updated or noted. So after a run
-  on docs/ and another on the whole repository, the first list can lead to pages that have gone.
+- **Does `/g/a` in an inner `redirects.txt` lead to `g/a.md`?** The list at the top has to name a
+  page in full. An inner one may be kept by hand, so `/g/a`, `/g/a.html` and an index page's `/g/`
+  count there too, and stop that page from moving.
 - **May it look outside DOCS?** It doesn't. So it can't tell that a link or a symbolic link comes
   back in through a symbolic link out there, and can break it. Nor can it see an unfinished move in
   a folder above DOCS.
@@ -29,7 +30,8 @@
 ## Rules that must always hold
 1. Every link that worked before reaches the same page and heading afterward.
 2. Text outside link targets, including code samples, stays byte for byte the same.
-3. Every redirect reaches a live page in one hop, and no old address is forgotten.
+3. Every redirect reaches a live page in one hop, and no old address is forgotten. In every list
+   inside DOCS, a redirect that reached a live page still does.
 4. Each picture ends up beside its only user, or in the nearest folder that its users share.
 5. No file is lost or overwritten, even if the command is stopped halfway.
 6. A preview changes nothing, and shows just what applying would do.

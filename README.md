@@ -49,6 +49,9 @@ lines that begin with `#`.
 
     /setup/install.md /getting-started/install.md
 
+A `redirects.txt` in a folder inside DOCS is never edited. A move is refused if one of its redirects,
+read from that folder, leads to the page. Its other lines are ignored.
+
 ## What's proved, checked and tested
 Proved, for every input:
 - The route that's worked out from a folder to a file leads to that file. Reading and writing it as

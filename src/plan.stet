@@ -66,6 +66,7 @@ pub fn make(docs: Docs, outline_text: Str) -> Plan {
   for address, text in docs.pages { all_pages.push(pages.read(address, text, before)) }
 
   page_moves = moves.of_pages(places, docs.tree)
+  redirects.check_inner_lists(docs.other_texts, page_moves, before)
   moved = moves.combined(page_moves, pictures.place(all_pages, page_moves, docs.tree))
   symlinks.check_none_break(docs.symlinks, moved, docs.tree)
 

@@ -1,9 +1,10 @@
 // The list of redirects. Each line is a comment, or an old address and the page that it now has:
 //
 //     /setup/install.md /guide/install.md
-import ./addresses { Address }
+import ./addresses { Address, Route, folder_of, name_of }
 import ./moves { Moves, address_after }
 import ./problems { refusal, refuse_if_any }
+import ./site { Site }
 import ./targets
 import ./tree { Tree }
 
@@ -111,6 +112,25 @@ pub fn check_name_is_free(after: Tree) {
       fail refusal("{addresses.text(address)} is in the way of the list of redirects")
     }
   }
+}
+
+// A list in a folder inside DOCS is never edited, so the pages that it leads to have to stay.
+pub fn check_inner_lists(texts: Map<Address, List<u8>>, page_moves: Moves, before: Site) {
+  var problems = List<Text>()
+  for file, text in texts {
+    if name_of(file) != file_name { continue }
+    list = addresses.text(file)
+    for line in text.utf8_lossy().lines() {
+      redirect = parse_line(line) else continue
+      reach = before.look_up(Route { names: folder_of(file) + redirect.to }) else continue
+      page = reach.place.names
+      if page_moves.has(page) and addresses.is_within(page, folder_of(file)) {
+        problems.push("{addresses.text(page)} can't move, as a redirect in {list} leads to it")
+      }
+    }
+  }
+
+  refuse_if_any(Set.of(problems).keys())
 }
 
 // Returns the list with these redirects. Its comments and its order are kept.

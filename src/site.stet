@@ -111,7 +111,8 @@ fn Site.places_named(self, page: Address, target: Target) -> List<Reach> {
   places
 }
 
-fn Site.look_up(self, place: Route) -> Reach? {
+// Returns what's at a place, or the page that it's short for.
+pub fn Site.look_up(self, place: Route) -> Reach? {
   if @is_out_of_sight(place) { return Reach { place } }
   is_folder = place.names.is_empty() or @tree.entries.get(place.names) is some(:folder)
   if @tree.entries.has(place.names) and not is_folder { return Reach { place } }
