@@ -32,3 +32,16 @@ test "a folder can change its case only if nothing stays in it" {
     problems: ["the folders Guide and guide would differ only by case"],
   }
 }
+
+test "a link names its page in full if a new folder would take it" {
+  before = docs_of([("a.md", "[guide](guide/#top)\n"), ("guide.md", "# Top\n"), ("x.md", "# X\n")])
+  planned = make(before, "a.md\nguide.md\nguide/\n  x.md\n")
+  expect planned.rewrites.get(["a.md"])?.utf8_lossy() == "[guide](guide.md#top)\n"
+  expect planned.notes.is_empty()
+}
+
+test "a link keeps its folder when a page of that name arrives" {
+  before = docs_of([("a.md", "[s](s) [s](s/) [s](/s/#x)"), ("b.md", ""), ("s/run.sh", "")])
+  expect make(before, "b.md -> s.md").rewrites.get(["a.md"])?.utf8_lossy()
+    == "[s](s/) [s](s/) [s](s/#x)"
+}

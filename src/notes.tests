@@ -1,0 +1,33 @@
+import ./helpers { docs_of }
+import ./plan
+import ./preview
+
+fn preview_of(files: [(Str, Str)], outline: Str) -> Text {
+  before = docs_of(files)
+  preview.text(before, plan.make(before, outline))
+}
+
+test "a relative link that ends with / means a folder that has no index page" {
+  files: List<(Str, Str)> = [
+    ("a.md", "[scripts](examples/)\n[page](examples)\n[site](/examples/)\n"),
+    ("examples/run.sh", "true\n"),
+    ("examples.md", "[scripts](examples/)\n"),
+  ]
+  expect preview_of(files, "a.md\nguide/\n  examples.md\n") == """
+    edit a.md
+        2 - [page](examples)
+        2 + [page](guide/examples)
+        3 - [site](/examples/)
+        3 + [site](/guide/examples/)
+    move examples.md -> guide/examples.md
+        1 - [scripts](examples/)
+        1 + [scripts](../examples/)
+    edit redirects.txt
+          + /examples.md /guide/examples.md
+    note: a.md:1: examples/ is taken to mean the folder, not examples.md
+    note: examples.md:1: examples/ is taken to mean the folder, not examples.md
+    1 file to move, 3 to edit.
+
+    """
+  expect not preview_of(files, "examples.md\nguide/\n  a.md\n").contains("note:")
+}
