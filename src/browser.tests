@@ -51,24 +51,34 @@ pub fn places_named(page: Str, link: Str) -> List<Text> {
     .filter(place => not place.starts_with("/"))
 }
 
-// Returns the files that may be served for a place, the likeliest first.
-fn files_meant_by(place: Str) -> List<Text> {
-  indexes = ["index.md", "_index.md", "README.md", "readme.md"]
-  stem = place.trim_suffix(".html")
-  ["{place}"]
-    + indexes.map(index => "{"{place}/{index}".trim_prefix("/")}")
-    + ["{stem}.md", "{stem}.markdown"]
+fn indexes_in(folder: Str) -> List<Text> {
+  ["index.md", "_index.md", "README.md", "readme.md"]
+    .map(index => "{"{folder}/{index}".trim_prefix("/")}")
 }
 
-fn Browser.found_at(self, place: Str) -> Text? {
+pub fn Browser.index_of(self, folder: Str) -> Text? {
+  try indexes_in(folder).first_where(file => @files.has(file))
+}
+
+// Returns the files that may be served for a place, the likeliest first.
+fn files_meant_by(place: Str) -> List<Text> {
+  stem = place.trim_suffix(".html")
+  ["{place}"] + indexes_in(place) + ["{stem}.md", "{stem}.markdown"]
+}
+
+fn Browser.found_at(self, place: Str, link: Str) -> Text? {
   if place.starts_with("/") { return place }
+  if @folders.has(place) and link.ends_with("/") and not link.starts_with("/") {
+    return @index_of(place) else place
+  }
+
   if files_meant_by(place).first_where(file => @files.has(file)) is some(file) { return file }
   if @folders.has(place) { place } else { none }
 }
 
 pub fn Browser.reached(self, page: Str, link: Str) -> Text? {
   for place in places_named(page, link) {
-    if @found_at(place) is some(found) { return found }
+    if @found_at(place, link) is some(found) { return found }
     for file in files_meant_by(place) {
       if @redirects.get(file) is some(to) { return to }
     }
@@ -76,7 +86,7 @@ pub fn Browser.reached(self, page: Str, link: Str) -> Text? {
     for file in files_meant_by(place) {
       alike = (@files + @folders).filter(other => other.lower_ascii() == file.lower_ascii())
       if @ignores_case and alike is [only] and (file == place or @files.has(only)) {
-        return @found_at(only)
+        return @found_at(only, link)
       }
     }
   }

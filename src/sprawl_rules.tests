@@ -37,10 +37,9 @@ fn check_links(before: Sprawl, after: Snapshot, paths: Map<Text, Text>) {
       if old_site.folders.has(place) {
         // It had no index page, but may have one now.
         expect browser.places_named(page, link).has(place) and after.folders.has(place)
-        continue
       }
 
-      wanted = paths.get(place) else place
+      wanted = paths.get(place) else new_site.index_of(place) else place
       expect new_site.reached(page, link) == wanted and forgiving.reached(page, link) == wanted
       expect link == old_link
         or new_site.reached(page, old_link) != wanted
@@ -88,6 +87,41 @@ fn check_rules(before: Sprawl, after: Snapshot) {
   check_redirects(before, after, paths)
 }
 
+// Returns what the notes have to say of a link, after naming it.
+fn remarks_on(page: Str, link: Str, old_site: Browser, paths: Map<Text, Text>) -> List<Text> {
+  place = old_site.reached(page, link) else return ["reaches no file, and is left as it is"]
+  if old_site.folders.has(place)
+      and not link.starts_with("/")
+      and old_site.reached(page, link.trim_suffix("/")) is some(other)
+      and paths.get(other) is some(to)
+      and to != other {
+    return ["is taken to mean the folder, not {other}"]
+  }
+
+  []
+}
+
+fn check_notes_on_links(before: Sprawl, after: Snapshot, output: Str) {
+  old_site = before.browser()
+  paths = before.new_paths(after)
+  for file in before.files {
+    var expected = List<Text>(), above = ""
+    for index, link in file.links {
+      above.add(file.parts[index])
+      line = above.replace("\r\n", "\n").replace("\r", "\n").count("\n") + 1
+      rest = file.parts[index + 1]
+      heading = rest[..rest.bytes.find_where(c => c <= ' ' or ")>'\"".has(c)) else rest.size]
+      for remark in remarks_on(file.path, link, old_site, paths) {
+        expected.push("note: {file.path}:{line}: {link}{heading} {remark}")
+      }
+    }
+
+    shown = output.lines().filter(line => line.starts_with("note: {file.path}:"))
+    expect shown.filter(note => not note.ends_with("isn't a link")).map(note => copy note)
+      == expected
+  }
+}
+
 // An outline is refused just if it has a clash, and otherwise the rules hold.
 fn apply_and_check(before: Sprawl) {
   before.write()
@@ -101,6 +135,7 @@ fn apply_and_check(before: Sprawl) {
 
   expect (run.exit_code, run.stderr) == (0, "")
   check_rules(before, after)
+  check_notes_on_links(before, after, run.stdout)
 }
 
 test "the rules hold for every form of link" (seed: u64) with scenarios {
