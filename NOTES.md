@@ -7,9 +7,6 @@
 - **May `Guide/` be made beside `guide/`?** It's refused on any disk, since a Mac would merge them,
   and leave links and redirects that break once they're published.
 - **Do pictures get redirects?** No, since every redirect has to reach a page.
-- **Does `examples/` mean the folder or `examples.md`, if both exist and the folder has no index?**
-  It's taken to mean the page, as on a generated site. On GitHub it means the folder, and there the
-  link can break or change with no note.
 - **Are links relative to the file, or to its published address?** To the file. So `../b/`, written
   for a site that serves `a.md` as `a/`, isn't repaired. On a top page it seems to leave DOCS, and
   gets no note.
@@ -20,6 +17,8 @@
   chance, and a later run then counts it as a use of that picture.
 - **Should pages in Shift JIS, GBK or Big5 be refused?** They're only noted, like any page that
   isn't UTF-8. Some of their letters look like Markdown's marks, and can hide a link.
+- **Is a folder that gains an index page still the same folder?** It's taken to be, since no link
+  could name it without reaching that page. A link to it is kept, with no note.
 - **Does `/g/a` in an inner `redirects.txt` lead to `g/a.md`?** The list at the top has to name a
   page in full. An inner one may be kept by hand, so `/g/a`, `/g/a.html` and an index page's `/g/`
   count there too, and stop that page from moving.
@@ -28,7 +27,8 @@
   a folder above DOCS.
 
 ## Rules that must always hold
-1. Every link that worked before reaches the same page and heading afterward.
+1. Every link that worked before reaches the same page and heading, or the same folder,
+   afterward.
 2. Text outside link targets, including code samples, stays byte for byte the same.
 3. Every redirect reaches a live page in one hop, and no old address is forgotten. In every list
    inside DOCS, a redirect that reached a live page still does.
@@ -52,7 +52,10 @@
 - A link that still works is left as it's written, and so is one that was broken.
 - A link that leads out of DOCS is taken to work, and goes on naming the same place.
 - A link such as `a` reaches the first of these that exists: the file `a`, the index page of `a/`,
-  `a.md`, `a.markdown`, or the folder `a/`.
+  `a.md`, `a.markdown`, or the folder `a/`. For a relative one that ends with `/`, the folder comes
+  before `a.md`.
+- A link to a page that would come to be read as a folder names the page in full. One to a folder
+  that would come to be read as a page becomes relative, and ends with `/`.
 - A link that only worked through a redirect, or on a disk that ignores case, is rewritten to work
   without them.
 - A link that begins with `/` starts at DOCS, or failing that at a folder above it. One such as

@@ -38,6 +38,10 @@ It repairs inline links, pictures, `[label]: target` definitions, and HTML's `hr
 `poster` and `data`. A link may name a page as `a.md`, `a`, `a.html` or `/guide/a.md`, or an index
 page by its folder, and keeps that style where it can.
 
+A relative link that ends with `/`, such as `examples/`, means the folder if there is one and it has
+no index page. `examples` and `/examples/` mean `examples.md` if that's there too. If your site serves
+that page as `examples/`, the first link won't follow it, and you only get a note when it moves.
+
 Code, front matter, templates such as `{{ site.baseurl }}/a.html` and files that aren't Markdown are
 never edited. The preview has a note for the paths that it finds going out of date there, and for
 each link that was already broken. It only finds paths that have an extension and no spaces, in

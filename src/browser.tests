@@ -52,8 +52,9 @@ pub fn places_named(page: Str, link: Str) -> List<Text> {
 }
 
 fn indexes_in(folder: Str) -> List<Text> {
-  ["index.md", "_index.md", "README.md", "readme.md"]
-    .map(index => "{"{folder}/{index}".trim_prefix("/")}")
+  ["index.md", "_index.md", "README.md", "readme.md"].map(
+    index => "{"{folder}/{index}".trim_prefix("/")}"
+  )
 }
 
 pub fn Browser.index_of(self, folder: Str) -> Text? {

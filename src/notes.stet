@@ -3,8 +3,11 @@ import ./addresses { Address, text }
 import ./docs { Docs }
 import ./mentions { Search }
 import ./moves { Moves }
-import ./pages { Page }
+import ./pages { Page, PageLink, Status }
 import ./redirects { Redirects }
+import ./site { Reach }
+import ./spans
+import ./targets { Target }
 
 pub fn on_page(page: Page, places: Moves, search: Search) -> List<Text> {
   var notes = List<Text>()
@@ -17,8 +20,37 @@ pub fn on_page(page: Page, places: Moves, search: Search) -> List<Text> {
   }
 
   paths = page.links.filter(each_link => each_link.status is not :not_a_path)
-  targets = paths.map(each_link => each_link.link.span)
-  notes + page.notes_on_broken_links() + search.notes_on(page.address, page.text, targets)
+  skipped = paths.map(each_link => each_link.link.span)
+  notes + on_links(page, search) + search.notes_on(page.address, page.text, skipped)
+}
+
+fn on_links(page: Page, search: Search) -> List<Text> {
+  var notes = List<Text>(), line = 1, at: Size = 0
+  for PageLink { link, status } in page.links {
+    for remark in remarks_on(page.address, status, search) {
+      line += spans.split_lines(page.text[at..link.span.start]).size - 1
+      at = link.span.start
+      notes.push("{text(page.address)}:{line}: {link.span.of(page.text).utf8_lossy()} {remark}")
+    }
+  }
+
+  notes
+}
+
+// Returns what there is to say of a link on this page.
+fn remarks_on(page: Address, status: Status, search: Search) -> List<Text> {
+  match status {
+    :not_a_path => []
+    :broken => ["reaches no file, and is left as it is"]
+    :working(target, reach) => on_page_passed_over(page, target, reach, search)
+  }
+}
+
+fn on_page_passed_over(page: Address, target: Target, reach: Reach, search: Search) -> List<Text> {
+  if not target.prefers_folder() { return [] }
+  other = search.before.reach(page, Target { ..target, ends_with_slash: false }) else return []
+  if other.place == reach.place or not search.moved.has(other.place.names) { return [] }
+  ["is taken to mean the folder, not {text(other.place.names)}"]
 }
 
 pub fn on_other_files(before: Docs, search: Search, outline: Str) -> List<Text> {

@@ -7,6 +7,14 @@ fn preview_of(files: [(Str, Str)], outline: Str) -> Text {
   preview.text(before, plan.make(before, outline))
 }
 
+test "broken links are noted with their lines" {
+  before = docs_of([("a.md", "[d](d.md)\n[c](c.md)\n[e](e.md#x)"), ("c.md", "")])
+  expect plan.make(before, "a.md\nc.md").notes == [
+    "a.md:1: d.md reaches no file, and is left as it is",
+    "a.md:3: e.md#x reaches no file, and is left as it is",
+  ]
+}
+
 test "a relative link that ends with / means a folder that has no index page" {
   files: List<(Str, Str)> = [
     ("a.md", "[scripts](examples/)\n[page](examples)\n[site](/examples/)\n"),

@@ -96,16 +96,3 @@ fn Page.is_repaired_by(self, text: [u8], moved: Moves, after: Site) -> Bool {
 
   @text[old_at..] == text[new_at..]
 }
-
-pub fn Page.notes_on_broken_links(self) -> List<Text> {
-  var notes = List<Text>(), line = 1, at: Size = 0
-  for PageLink { link, status } in @links {
-    if status is not :broken { continue }
-    line += spans.split_lines(@text[at..link.span.start]).size - 1
-    at = link.span.start
-    written = link.span.of(@text).utf8_lossy()
-    notes.push("{addresses.text(@address)}:{line}: {written} reaches no file, and is left as it is")
-  }
-
-  notes
-}

@@ -50,13 +50,6 @@ test "a page that isn't UTF-8 gains only ASCII, whatever the new address" (names
   expect read(["a.md"], text, after).places_reached() == Set.of([to])
 }
 
-test "broken links are noted with their lines" {
-  expect page_of("[d](d.md)\n[c](c.md)\n[e](e.md#x)").notes_on_broken_links() == [
-    "a.md:1: d.md reaches no file, and is left as it is",
-    "a.md:3: e.md#x reaches no file, and is left as it is",
-  ]
-}
-
 test "the check rejects a wrong page, a wrong heading and any other change" {
   page = page_of("a [c](c.md#x) [d](d.md)")
   expect page.is_repaired_by("a [c](../c.md#x) [d](d.md)", example_moves(), site_after())

@@ -35,8 +35,11 @@ pub fn Site.new(take files: Tree, take redirects: Redirects = Map()) -> Site {
 // Returns what a link on this page reaches, or none if it's broken. It's taken to work if it leads
 // where we can't look, or to a redirect, or if it would work on a disk that ignores case.
 pub fn Site.reach(self, page: Address, target: Target) -> Reach? {
+  prefers_folder = target.prefers_folder()
   for named in @places_named(page, target) {
-    found = @look_up(named.place) else @forgiven(named.place.names) else continue
+    found = @look_up(named.place, prefers_folder)
+      else @forgiven(named.place.names, prefers_folder)
+      else continue
     return Reach { ..found, mount: named.mount }
   }
 
@@ -45,10 +48,16 @@ pub fn Site.reach(self, page: Address, target: Target) -> Reach? {
 
 // Unlike `reach`, this forgives nothing. Nor may forgiving the link take it somewhere else.
 pub fn Site.leads_to(self, page: Address, target: Target, place: Route) -> Bool {
+  prefers_folder = target.prefers_folder()
   for named in @places_named(page, target) {
-    if named.place == place { return true }
-    if @look_up(named.place) is some(found) { return found.place == place }
-    if @forgiven(named.place.names) is some(found) and found.place != place { return false }
+    if @look_up(named.place, prefers_folder) is some(found) {
+      // A folder that gains an index page is still the same folder.
+      return found.place == place or (named.place == place and found.form is :as_folder)
+    }
+
+    if @forgiven(named.place.names, prefers_folder) is some(found) and found.place != place {
+      return false
+    }
   }
 
   false
@@ -62,6 +71,11 @@ pub fn Site.path_to(self, page: Address, wanted: Reach, style: Target) -> Text {
   }
 
   is_file = wanted.place.ups == 0 and @tree.is_file(wanted.place.names)
+  if not is_file and @look_up(wanted.place)?.form is some(:without_extension | :as_html) {
+    // It's a folder beside a page of its name, which any other style of link would mean.
+    return spell(page, wanted, Target { ..style, is_from_top: false, ends_with_slash: true })
+  }
+
   in_full = Target { ..style, ends_with_slash: style.ends_with_slash and not is_file }
   path = spell(page, wanted, in_full)
   if wanted.mount.is_empty() or @is_path_to(page, path, wanted.place) { return path }
@@ -112,19 +126,20 @@ fn Site.places_named(self, page: Address, target: Target) -> List<Reach> {
 }
 
 // Returns what's at a place, or the page that it's short for.
-pub fn Site.look_up(self, place: Route) -> Reach? {
+pub fn Site.look_up(self, place: Route, prefers_folder: Bool = false) -> Reach? {
   if @is_out_of_sight(place) { return Reach { place } }
   is_folder = place.names.is_empty() or @tree.entries.get(place.names) is some(:folder)
   if @tree.entries.has(place.names) and not is_folder { return Reach { place } }
   for (page, form) in pages_meant_by(place.names) {
+    if is_folder and prefers_folder and form is not :as_folder { continue }
     if @may_be_page(page) { return Reach { place: Route { names: page }, form } }
   }
 
   if is_folder { Reach { place } } else { none }
 }
 
-fn Site.forgiven(self, address: Address) -> Reach? {
-  @redirected(address) else @in_other_case(address)
+fn Site.forgiven(self, address: Address, prefers_folder: Bool) -> Reach? {
+  @redirected(address) else @in_other_case(address, prefers_folder)
 }
 
 fn Site.redirected(self, address: Address) -> Reach? {
@@ -137,9 +152,9 @@ fn Site.redirected(self, address: Address) -> Reach? {
   none
 }
 
-fn Site.in_other_case(self, address: Address) -> Reach? {
+fn Site.in_other_case(self, address: Address, prefers_folder: Bool) -> Reach? {
   if @by_loose_key.get(tree.loose_key(address)) is some([only]) {
-    return @look_up(Route { names: only })
+    return @look_up(Route { names: only }, prefers_folder)
   }
 
   for (page, form) in pages_meant_by(address) {

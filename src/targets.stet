@@ -58,6 +58,9 @@ fn unescape_next(rest: [u8], syntax: Syntax) -> (List<u8>, Size) {
   ([rest[0]], 1)
 }
 
+// `a/` means the folder a even if there's a page a.md, which `a` and `/a/` mean.
+pub fn Target.prefers_folder(self) -> Bool { @ends_with_slash and not @is_from_top }
+
 // Writes a path that's safe wherever this target's was.
 pub fn Target.spell(self, route: Route) -> Text {
   var path = "../".repeat(route.ups) + route.names.map(name => escape(name, @has_spaces)).join("/")
