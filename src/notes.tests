@@ -39,3 +39,33 @@ test "a relative link that ends with / means a folder that has no index page" {
     """
   expect not preview_of(files, "examples.md\nguide/\n  a.md\n").contains("note:")
 }
+
+test "a link that may be to a published address is noted if either file moves" {
+  files: List<(Str, Str)> = [
+    ("a.md", "[b](../b/)\n[licence](../LICENSE)\n"),
+    ("b.md", "# B\n"),
+    ("g/c.md", "[d](../d/)\n![p](../p.png)\n"),
+    ("g/d.md", "![p](../p.png)\n"),
+    ("g/p.png", "picture\n"),
+    ("index.md", "[b](../b/)\n"),
+  ]
+  expect preview_of(files, "a.md\nindex.md\ng/\n  g/c.md\nk/\n  b.md\n  g/d.md\n") == """
+    move b.md -> k/b.md
+    move g/d.md -> k/d.md
+    edit redirects.txt
+          + /b.md /k/b.md
+          + /g/d.md /k/d.md
+    note: a.md:1: ../b/ may mean b.md on a published site, so check it
+    note: g/c.md:1: ../d/ may mean g/d.md on a published site, so check it
+    note: g/c.md:2: ../p.png reaches no file, and is left as it is
+    note: g/d.md:1: ../p.png may mean g/p.png on a published site, so check it
+    2 files to move, 1 to edit.
+
+    """
+}
+
+test "a published address is a page's even if there's a folder of its name" {
+  before = docs_of([("a.md", "[b](../b/#x)"), ("b/p.png", ""), ("b.md", "")])
+  expect plan.make(before, "a.md\nb.md -> c.md").notes
+    == ["a.md:1: ../b/#x may mean b.md on a published site, so check it"]
+}
