@@ -77,6 +77,14 @@ fn Browser.found_at(self, place: Str, link: Str) -> Text? {
   if @folders.has(place) { place } else { none }
 }
 
+// Returns the page or the picture that a link reaches on a site that serves a.md as a/.
+pub fn Browser.reached_if_published(self, page: Str, link: Str) -> Text? {
+  if @index_of(folder_of(page).trim_suffix("/")) == page { return none }
+  served_at = "{page.trim_suffix(".md").trim_suffix(".markdown")}/"
+  file = try @reached(served_at, if link.ends_with("/") { "{link}." } else { link })
+  if @files.has(file) and (is_page(file) or file.ends_with(".png")) { file } else { none }
+}
+
 pub fn Browser.reached(self, page: Str, link: Str) -> Text? {
   for place in places_named(page, link) {
     if @found_at(place, link) is some(found) { return found }

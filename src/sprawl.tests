@@ -109,6 +109,7 @@ fn link_to(edit rng: Rng, file: Str, page: Str) -> Text {
     "/here/docs/{named}",
     "{up}../docs/{named}",
     "{up}../src/{named}",
+    "../{below}",  // as on a site that serves a.md as a/
   ])
 
   if link.is_empty() { "." } else { encoded(link) }

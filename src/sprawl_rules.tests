@@ -89,16 +89,28 @@ fn check_rules(before: Sprawl, after: Snapshot) {
 
 // Returns what the notes have to say of a link, after naming it.
 fn remarks_on(page: Str, link: Str, old_site: Browser, paths: Map<Text, Text>) -> List<Text> {
-  place = old_site.reached(page, link) else return ["reaches no file, and is left as it is"]
-  if old_site.folders.has(place)
+  moving = paths.keys().filter(path => paths[path] != path)
+  place = old_site.reached(page, link)
+  var remarks = List<Text>()
+  if place is some(folder)
+      and old_site.folders.has(folder)
       and not link.starts_with("/")
       and old_site.reached(page, link.trim_suffix("/")) is some(other)
-      and paths.get(other) is some(to)
-      and to != other {
-    return ["is taken to mean the folder, not {other}"]
+      and moving.has(other) {
+    remarks.push("is taken to mean the folder, not {other}")
   }
 
-  []
+  if (place?.starts_with("/") else true)
+      and old_site.reached_if_published(page, link) is some(file)
+      and (moving.has(page) or moving.has(file)) {
+    remarks.push("may mean {file} on a published site, so check it")
+  }
+
+  if place is none and remarks.is_empty() {
+    ["reaches no file, and is left as it is"]
+  } else {
+    remarks
+  }
 }
 
 fn check_notes_on_links(before: Sprawl, after: Snapshot, output: Str) {
