@@ -7,9 +7,6 @@
 - **May `Guide/` be made beside `guide/`?** It's refused on any disk, since a Mac would merge them,
   and leave links and redirects that break once they're published.
 - **Do pictures get redirects?** No, since every redirect has to reach a page.
-- **Are links relative to the file, or to its published address?** To the file. So `../b/`, written
-  for a site that serves `a.md` as `a/`, isn't repaired. On a top page it seems to leave DOCS, and
-  gets no note.
 - **Does a page `start.md` take the address of a redirect from `/start` or `/start/`?** It doesn't:
   the redirect stays, with no note, and the host decides which wins. Dropping it would forget an
   old address.
@@ -58,6 +55,9 @@
   that would come to be read as a page becomes relative, and ends with `/`.
 - A link that only worked through a redirect, or on a disk that ignores case, is rewritten to work
   without them.
+- A link that's broken or leaves DOCS is also read as on a site that serves `a.md` as `a/`, unless
+  it's on its folder's index page. There `../b/` means `b.md` even beside a folder `b/`. If it then
+  reaches a page or a picture, and that or the link's own page moves, it gets a note.
 - A link that begins with `/` starts at DOCS, or failing that at a folder above it. One such as
   `/docs/a.md` becomes relative if it would otherwise reach a `docs/a.md` inside DOCS, or a redirect
   from there.

@@ -42,6 +42,11 @@ A relative link that ends with `/`, such as `examples/`, means the folder if the
 no index page. `examples` and `/examples/` mean `examples.md` if that's there too. If your site serves
 that page as `examples/`, the first link won't follow it, and you only get a note when it moves.
 
+Links are relative to the file, and not to its published address. So `../b/`, written for a site that
+serves `a.md` as `a/`, isn't repaired to follow `b.md`. If it reaches no file or leaves DOCS, you get
+a note to check it when either page moves. If it happens to reach something in DOCS as it's written,
+it's taken to mean that, and you get no such note.
+
 Code, front matter, templates such as `{{ site.baseurl }}/a.html` and files that aren't Markdown are
 never edited. The preview has a note for the paths that it finds going out of date there, and for
 each link that was already broken. It only finds paths that have an extension and no spaces, in

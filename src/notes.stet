@@ -41,7 +41,11 @@ fn on_links(page: Page, search: Search) -> List<Text> {
 fn remarks_on(page: Address, status: Status, search: Search) -> List<Text> {
   match status {
     :not_a_path => []
-    :broken => ["reaches no file, and is left as it is"]
+    :broken(target) => {
+      remarks = on_published_address(page, target, search)
+      if remarks.is_empty() { ["reaches no file, and is left as it is"] } else { remarks }
+    }
+    :working(target, reach) if reach.place.ups > 0 => on_published_address(page, target, search)
     :working(target, reach) => on_page_passed_over(page, target, reach, search)
   }
 }
@@ -51,6 +55,12 @@ fn on_page_passed_over(page: Address, target: Target, reach: Reach, search: Sear
   other = search.before.reach(page, Target { ..target, ends_with_slash: false }) else return []
   if other.place == reach.place or not search.moved.has(other.place.names) { return [] }
   ["is taken to mean the folder, not {text(other.place.names)}"]
+}
+
+fn on_published_address(page: Address, target: Target, search: Search) -> List<Text> {
+  file = search.before.reach_if_published(page, target) else return []
+  if not search.moved.has(page) and not search.moved.has(file) { return [] }
+  ["may mean {text(file)} on a published site, so check it"]
 }
 
 pub fn on_other_files(before: Docs, search: Search, outline: Str) -> List<Text> {

@@ -11,7 +11,7 @@ import ./targets { Target }
 // Only these mean the same in every encoding.
 const ascii = ascii_set_where(c => c < 128)
 
-pub type Status = not_a_path | broken | working(Target, Reach)
+pub type Status = not_a_path | broken(Target) | working(Target, Reach)
 
 pub data PageLink { link: Link, status: Status }
 
@@ -26,7 +26,7 @@ pub fn read(address: Address, text: [u8], before: Site) -> Page {
   page_links = links.find(text).map(link => {
     target = targets.read(link.span.of(text), link.syntax)
       else return PageLink { link, status: :not_a_path }
-    reach = before.reach(address, target) else return PageLink { link, status: :broken }
+    reach = before.reach(address, target) else return PageLink { link, status: :broken(target) }
     PageLink { link, status: :working(target, reach) }
   })
 

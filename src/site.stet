@@ -46,6 +46,20 @@ pub fn Site.reach(self, page: Address, target: Target) -> Reach? {
   none
 }
 
+// Returns the page or the picture that a link would reach on a site that serves a.md as a/.
+pub fn Site.reach_if_published(self, page: Address, target: Target) -> Address? {
+  is_index = @look_up(Route { names: folder_of(page) })?.place == Route { names: page }
+  if is_index { return none }
+  served = with_name(page, name_of(page).cut_last('.').0) + ["index.html"]
+
+  // There `b/` is the address of b.md, even if there's a folder b too.
+  place = (try @reach(served, Target { ..target, ends_with_slash: false })).place
+  if place.ups > 0 or @tree.entries.get(place.names) is none | some(:folder) { return none }
+
+  // This goes by the name, so that a symbolic link counts.
+  if tree.kind_of_file(name_of(place.names)) is :page | :picture { place.names } else { none }
+}
+
 // Unlike `reach`, this forgives nothing. Nor may forgiving the link take it somewhere else.
 pub fn Site.leads_to(self, page: Address, target: Target, place: Route) -> Bool {
   prefers_folder = target.prefers_folder()
