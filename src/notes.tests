@@ -69,3 +69,46 @@ test "a published address is a page's even if there's a folder of its name" {
   expect plan.make(before, "a.md\nb.md -> c.md").notes
     == ["a.md:1: ../b/#x may mean b.md on a published site, so check it"]
 }
+
+test "a broken link that will reach a file is left, with a note that names the file" {
+  files: List<(Str, Str)> = [
+    ("g/a.md", "[x](b.md)\n[y](gone.md)\n[z](c.md)\n![p](img/p.png)\n"),
+    ("k/b.md", "[w](a.md)\n"),
+    ("k/c.md", "# C\n"),
+    ("k/img/p.png", "picture\n"),
+  ]
+  expect preview_of(files, "k/\n  g/a.md\n  k/b.md\nm/\n  k/c.md\n") == """
+    move g/a.md -> k/a.md
+    move k/c.md -> m/c.md
+    remove g/
+    edit redirects.txt
+          + /g/a.md /k/a.md
+          + /k/c.md /m/c.md
+    note: g/a.md:1: b.md reaches no file, but will reach k/b.md
+    note: g/a.md:2: gone.md reaches no file, and is left as it is
+    note: g/a.md:3: c.md reaches no file, but will reach m/c.md
+    note: g/a.md:4: img/p.png reaches no file, but will reach k/img/p.png
+    note: k/b.md:1: a.md reaches no file, but will reach k/a.md
+    2 files to move, 1 to edit.
+
+    """
+}
+
+test "that file may be a new list of redirects, or a symbolic link or behind one" {
+  var before = docs_of([("g/a.md", "[r](redirects.txt) [c](changes) [s](shared/b.md)")])
+  before.tree.add(["changes.md"], :opaque)
+  before.tree.add(["shared"], :opaque)
+  expect plan.make(before, "g/a.md").notes == [
+    "g/a.md:1: redirects.txt reaches no file, but will reach redirects.txt",
+    "g/a.md:1: changes reaches no file, but will reach changes.md",
+    "g/a.md:1: shared/b.md reaches no file, but will reach shared/b.md",
+  ]
+}
+
+test "a link gets both notes if it may be to a published address and will reach a file" {
+  before = docs_of([("g/a.md", "[b](../b/)"), ("g/b.md", "")])
+  expect plan.make(before, "g/\n  g/a.md\ng/b.md").notes == [
+    "g/a.md:1: ../b/ may mean g/b.md on a published site, so check it",
+    "g/a.md:1: ../b/ reaches no file, but will reach b.md",
+  ]
+}
