@@ -24,7 +24,7 @@ fn check_links(before: Sprawl, after: Snapshot, paths: Map<Text, Text>) {
 
   // One forgives nothing, and the other reads the links as the next run will.
   new_site = Browser { files: paths.values(), folders: after.folders.keys() }
-  forgiving = Browser { ..new_site, redirects: after.redirects(), ignores_case: true }
+  forgiving = after.browser()
   for file in before.files {
     page = paths[file.path]
     for index, link in links_in(after.files[page], file) {
@@ -88,7 +88,13 @@ fn check_rules(before: Sprawl, after: Snapshot) {
 }
 
 // Returns what the notes have to say of a link, after naming it.
-fn remarks_on(page: Str, link: Str, old_site: Browser, paths: Map<Text, Text>) -> List<Text> {
+fn remarks_on(
+  page: Str,
+  link: Str,
+  old_site: Browser,
+  new_site: Browser,
+  paths: Map<Text, Text>,
+) -> List<Text> {
   moving = paths.keys().filter(path => paths[path] != path)
   place = old_site.reached(page, link)
   var remarks = List<Text>()
@@ -104,6 +110,12 @@ fn remarks_on(page: Str, link: Str, old_site: Browser, paths: Map<Text, Text>) -
       and old_site.reached_if_published(page, link) is some(file)
       and (moving.has(page) or moving.has(file)) {
     remarks.push("may mean {file} on a published site, so check it")
+  }
+
+  if place is none
+      and new_site.reached(paths[page], link) is some(file)
+      and new_site.files.has(file) {
+    remarks.push("reaches no file, but will reach {file}")
   }
 
   if place is none and remarks.is_empty() {
@@ -123,7 +135,7 @@ fn check_notes_on_links(before: Sprawl, after: Snapshot, output: Str) {
       line = above.replace("\r\n", "\n").replace("\r", "\n").count("\n") + 1
       rest = file.parts[index + 1]
       heading = rest[..rest.bytes.find_where(c => c <= ' ' or ")>'\"".has(c)) else rest.size]
-      for remark in remarks_on(file.path, link, old_site, paths) {
+      for remark in remarks_on(file.path, link, old_site, after.browser(), paths) {
         expected.push("note: {file.path}:{line}: {link}{heading} {remark}")
       }
     }
