@@ -10,8 +10,6 @@
 - **Does a page `start.md` take the address of a redirect from `/start` or `/start/`?** It doesn't:
   the redirect stays, with no note, and the host decides which wins. Dropping it would forget an
   old address.
-- **Should a broken link stop a move?** It's only noted. It may come to reach some other file by
-  chance, and a later run then counts it as a use of that picture.
 - **Should pages in Shift JIS, GBK or Big5 be refused?** They're only noted, like any page that
   isn't UTF-8. Some of their letters look like Markdown's marks, and can hide a link.
 - **Is a folder that gains an index page still the same folder?** It's taken to be, since no link
@@ -32,6 +30,7 @@
 4. Each picture ends up beside its only user, or in the nearest folder that its users share.
 5. No file is lost or overwritten, even if the command is stopped halfway.
 6. A preview changes nothing, and shows just what applying would do.
+7. A broken link never comes to reach a file without a note that names the file.
 
 ## Other rules
 - A page is a `.md` or `.markdown` file. It's read as CommonMark, with GitHub's tables and
@@ -47,6 +46,9 @@
   case count as the same, and a folder's name is taken even if the moves empty it.
 - A folder can change its case, as from `guide/` to `Guide/`, only if nothing stays in it.
 - A link that still works is left as it's written, and so is one that was broken.
+- A broken link doesn't stop a move, and isn't a use of a picture. If the next run would read it as
+  reaching a file in DOCS, even through a redirect or in another case, its note gives that file's
+  address after the move. That comes after any note on a published address.
 - A link that leads out of DOCS is taken to work, and goes on naming the same place.
 - A link such as `a` reaches the first of these that exists: the file `a`, the index page of `a/`,
   `a.md`, `a.markdown`, or the folder `a/`. For a relative one that ends with `/`, the folder comes

@@ -49,7 +49,7 @@ it's taken to mean that, and you get no such note.
 
 Code, front matter, templates such as `{{ site.baseurl }}/a.html` and files that aren't Markdown are
 never edited. The preview has a note for the paths that it finds going out of date there, and for
-each link that was already broken. It only finds paths that have an extension and no spaces, in
+each link that was already broken, with any file that it will come to reach. It only finds paths that have an extension and no spaces, in
 pages and in common kinds of text file inside DOCS, so check your site's navigation yourself.
 
 ## Redirects

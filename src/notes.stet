@@ -42,7 +42,7 @@ fn remarks_on(page: Address, status: Status, search: Search) -> List<Text> {
   match status {
     :not_a_path => []
     :broken(target) => {
-      remarks = on_published_address(page, target, search)
+      remarks = on_published_address(page, target, search) + on_revival(page, target, search)
       if remarks.is_empty() { ["reaches no file, and is left as it is"] } else { remarks }
     }
     :working(target, reach) if reach.place.ups > 0 => on_published_address(page, target, search)
@@ -61,6 +61,13 @@ fn on_published_address(page: Address, target: Target, search: Search) -> List<T
   file = search.before.reach_if_published(page, target) else return []
   if not search.moved.has(page) and not search.moved.has(file) { return [] }
   ["may mean {text(file)} on a published site, so check it"]
+}
+
+// A place behind a symbolic link counts, since the next run will take it for a file.
+fn on_revival(page: Address, target: Target, search: Search) -> List<Text> {
+  reach = search.after.reach(moves.address_after(search.moved, page), target) else return []
+  if reach.place.ups > 0 or search.after.tree.is_folder(reach.place.names) { return [] }
+  ["reaches no file, but will reach {text(reach.place.names)}"]
 }
 
 pub fn on_other_files(before: Docs, search: Search, outline: Str) -> List<Text> {

@@ -76,6 +76,8 @@ pub fn make(docs: Docs, outline_text: Str) -> Plan {
   moves.check_new_folders(docs.tree, tree_after)
   redirects.check_name_is_free(tree_after)
   later = redirects.updated(earlier, page_moves, tree_after.pages())
+  list = redirects.write(docs.redirect_list, later)
+  if not list.is_empty() { tree_after.add([redirects.file_name], :other_file) }  // It may be new.
   after = Site(tree_after, later)
 
   var rewrites = Map<Address, List<u8>>()
@@ -84,7 +86,6 @@ pub fn make(docs: Docs, outline_text: Str) -> Plan {
     if text != page.text { rewrites[page.address] = text }
   }
 
-  list = redirects.write(docs.redirect_list, later)
   if list != docs.redirect_list { rewrites[[redirects.file_name]] = list.into_bytes() }
 
   search = Search { moved, before, after }

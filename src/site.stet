@@ -142,7 +142,7 @@ fn Site.places_named(self, page: Address, target: Target) -> List<Reach> {
 // Returns what's at a place, or the page that it's short for.
 pub fn Site.look_up(self, place: Route, prefers_folder: Bool = false) -> Reach? {
   if @is_out_of_sight(place) { return Reach { place } }
-  is_folder = place.names.is_empty() or @tree.entries.get(place.names) is some(:folder)
+  is_folder = @tree.is_folder(place.names)
   if @tree.entries.has(place.names) and not is_folder { return Reach { place } }
   for (page, form) in pages_meant_by(place.names) {
     if is_folder and prefers_folder and form is not :as_folder { continue }

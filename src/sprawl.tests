@@ -131,7 +131,8 @@ pub fn new(seed: u64) -> Sprawl {
   }
 
   // Links to the last two are likely to be broken until a page moves there.
-  linkable = paths + sprawl.redirects.keys() + List.filled_by(2, _ => any_path(edit rng, page_names))
+  linkable =
+    paths + sprawl.redirects.keys() + List.filled_by(2, _ => any_path(edit rng, page_names))
   for id, edit file in sprawl.files {
     text = if is_page(file.path) { samples.page(edit rng) } else { "" }
     decoy = link_to(edit rng, samples.one_of(edit rng, paths), file.path)
@@ -195,7 +196,12 @@ pub fn Snapshot.redirects(self) -> Map<Text, Text> {
 
 // This reads links as the next run will.
 pub fn Snapshot.browser(self) -> Browser {
-  Browser { files: @files.keys(), folders: @folders.keys(), redirects: @redirects(), ignores_case: true }
+  Browser {
+    files: @files.keys(),
+    folders: @folders.keys(),
+    redirects: @redirects(),
+    ignores_case: true,
+  }
 }
 
 // Returns the new path of each file, by its old one. None may be lost, and no other added.

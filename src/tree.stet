@@ -56,6 +56,10 @@ pub fn Tree.is_file(self, address: [Text]) -> Bool {
   @entries.get(address) is some(:page | :picture | :other_file)
 }
 
+pub fn Tree.is_folder(self, address: [Text]) -> Bool {
+  address.is_empty() or @entries.get(address) is some(:folder)
+}
+
 pub fn Tree.pages(self) -> Set<Address> {
   Set.of(@entries.keys().filter(address => @is_page(address)))
 }
