@@ -112,3 +112,23 @@ test "a link gets both notes if it may be to a published address and will reach 
     "g/a.md:1: ../b/ reaches no file, but will reach b.md",
   ]
 }
+
+test "a redirect that may hide a moved page is kept, with a note" {
+  files: List<(Str, Str)> = [
+    ("b.md", "# B\n"),
+    ("c.md", "# C\n"),
+    ("d.md", "# D\n"),
+    ("redirects.txt", "/start /b.md\n/begin /b.md\n/guide/ /b.md\n"),
+  ]
+  expect preview_of(files, "b.md\nc.md -> start.md\nguide/\n  d.md -> index.md\n") == """
+    move c.md -> start.md
+    move d.md -> guide/index.md
+    edit redirects.txt
+          + /c.md /start.md
+          + /d.md /guide/index.md
+    note: redirects.txt:1: /start may hide start.md
+    note: redirects.txt:3: /guide/ may hide guide/index.md
+    2 files to move, 1 to edit.
+
+    """
+}
