@@ -1,5 +1,5 @@
 // Checks the spec's rules on made-up documentation with every form of link, in any kind of block.
-import random
+import random { Rng }
 import server/scenarios { main_host, run_command }
 import ./browser { Browser, decoded, encoded, folder_of, folders_above, is_page }
 import ./main
@@ -241,5 +241,47 @@ test "a move is refused just if an inner list leads to the page" (seed: u64) wit
         expect new_site.reached("", link) is some(found) and is_page(found)
       }
     }
+  })
+}
+
+// Returns an old address that may name this page, in any way that a link can.
+fn address_like(edit rng: Rng, page: Str) -> Text {
+  stem = page.trim_suffix(".md").trim_suffix(".markdown")
+  forms = [page, stem, "{stem}/", "{stem}.html", folder_of(page), "docs/{stem}", stem.upper_ascii()]
+  "/{encoded(samples.one_of(edit rng, forms))}"
+}
+
+test "a redirect that stays is noted just if it may hide a page that moves" (seed: u64)
+    with scenarios {
+  var before = Sprawl {}, rng = random.new(seed)
+  for id, file in sprawl.new(seed).files {
+    before.files.push(File { path: file.path, listed_at: file.listed_at, parts: ["\n{id}"] })
+  }
+
+  if before.has_clash() { return }
+  pages = before.files.filter(file => is_page(file.path))
+  old_addresses = (pages + pages).map(page => address_like(edit rng, page.path_in_outline()))
+  list = old_addresses.map(from => "# {from}\n {from}\t/{encoded(pages[0].path)}\n").join("")
+  arrivals =
+    pages.filter_map(page => if page.listed_at != page.path { page.listed_at } else { none })
+  scenarios.run(main.main, autostart: false, () => {
+    before.write()
+    scenarios.write_file("docs/redirects.txt", list)
+    run = run_command("docs outline --apply")
+    after = sprawl.snapshot()
+    site = Browser { files: after.files.keys(), folders: after.folders.keys(), ignores_case: true }
+    var expected = List<Text>()
+    for index, from in old_addresses {
+      address = decoded(from).trim_chars("/")
+      if pages.any(page => page.path == address or page.path_in_outline() == address) { continue }
+      expect after.redirect_list().lines().any(line => line.words().get(0) == from)
+      if site.reached("", from) is some(page) and arrivals.has(page) {
+        expected.push("note: redirects.txt:{2 * index + 2}: {from} may hide {page}")
+      }
+    }
+
+    expect run.exit_code == 0
+    expect run.stdout.lines().filter(line => line.contains(" may hide ")).map(line => copy line)
+      == expected
   })
 }
