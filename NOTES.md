@@ -7,9 +7,6 @@
 - **May `Guide/` be made beside `guide/`?** It's refused on any disk, since a Mac would merge them,
   and leave links and redirects that break once they're published.
 - **Do pictures get redirects?** No, since every redirect has to reach a page.
-- **Does a page `start.md` take the address of a redirect from `/start` or `/start/`?** It doesn't:
-  the redirect stays, with no note, and the host decides which wins. Dropping it would forget an
-  old address.
 - **Should pages in Shift JIS, GBK or Big5 be refused?** They're only noted, like any page that
   isn't UTF-8. Some of their letters look like Markdown's marks, and can hide a link.
 - **Is a folder that gains an index page still the same folder?** It's taken to be, since no link
@@ -69,6 +66,9 @@
   folder above it. One with a page's name can be linked to as a page can.
 - A redirect that leads to no page, loops or contradicts another is refused, for the writer to
   correct. One from an address that has a page is dropped.
+- A redirect from `/start` or `/start/` stays when a page moves to `start.md`, and the host decides
+  which wins. Each line that stays gets a note if its old address, read as a link with no redirects,
+  reaches a page that this run moves there. That's so even if the line leads to that same page.
 - An outline may name a page by an old address, so applying it twice moves no more pages. The
   exception is one that gives a page another's address: a second run is refused, or if the pages
   just trade places, trades them back.

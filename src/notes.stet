@@ -5,9 +5,10 @@ import ./mentions { Search }
 import ./moves { Moves }
 import ./pages { Page, PageLink, Status }
 import ./redirects { Redirects }
-import ./site { Reach }
+import ./site { Reach, Site }
 import ./spans
 import ./targets { Target }
+import ./tree { Tree }
 
 pub fn on_page(page: Page, places: Moves, search: Search) -> List<Text> {
   var notes = List<Text>()
@@ -86,6 +87,21 @@ pub fn on_reused_addresses(page_moves: Moves, earlier: Redirects) -> List<Text> 
   for from, to in page_moves {
     if page_moves.has(to) or (earlier.get(to) is some(page) and page != from) {
       notes.push("{text(to)} will be a different page, so that address has no redirect")
+    }
+  }
+
+  notes
+}
+
+pub fn on_hidden_pages(list: Str, later: Redirects, page_moves: Moves, after: Tree) -> List<Text> {
+  var notes = List<Text>()
+  arrivals = Set.of(page_moves.values())
+  without_redirects = Site(after)
+  for (line, old_address) in redirects.lines_kept(list, later) {
+    target = targets.read(old_address, :markdown) else panic("an old address is a path")
+    page = without_redirects.reach([redirects.file_name], target)?.place.names else continue
+    if arrivals.has(page) {
+      notes.push("{redirects.file_name}:{line}: {old_address} may hide {text(page)}")
     }
   }
 

@@ -92,6 +92,7 @@ pub fn make(docs: Docs, outline_text: Str) -> Plan {
   all_notes = all_pages.flat_map(page => notes.on_page(page, places, search))
     + notes.on_other_files(docs, search, outline_text)
     + notes.on_reused_addresses(page_moves, earlier)
+    + notes.on_hidden_pages(docs.redirect_list, later, page_moves, after.tree)
     + kept_folders.map((folder, page) => notes.on_kept_folder(folder, page))
   emptied_folders =
     docs.tree.entries.keys().filter(address => is_gone_folder(address, docs.tree, after.tree))

@@ -158,6 +158,19 @@ pub fn write(list: Str, redirects: Redirects) -> Text {
   }
 }
 
+// Returns the number and the old address, as written, of each line that `write` keeps a redirect
+// on.
+pub fn lines_kept(list: Str, redirects: Redirects) -> List<(Int, Text)> {
+  var kept = List<(Int, Text)>()
+  for index, line in list.lines() {
+    if parse_line(line) is some(redirect) and redirects.has(redirect.from) {
+      kept.push((index + 1, line.words().list()[0]))
+    }
+  }
+
+  kept
+}
+
 fn is_comment(line: Str) -> Bool { line.is_blank() or line.trim().starts_with("#") }
 
 fn parse_line(line: Str) -> Redirect? {
