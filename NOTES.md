@@ -1,22 +1,13 @@
 # Notes
 
 ## Open questions about the spec
-- **Which pages?** The spec says "text pages". They're taken to be Markdown files.
-- **May a page take an address that another page leaves?** It may, so that a new `index.md` can
-  replace the old one. That address then gets no redirect, since one would hide a live page.
-- **May `Guide/` be made beside `guide/`?** It's refused on any disk, since a Mac would merge them,
-  and leave links and redirects that break once they're published.
-- **Do pictures get redirects?** No, since every redirect has to reach a page.
-- **Should pages in Shift JIS, GBK or Big5 be refused?** They're only noted, like any page that
-  isn't UTF-8. Some of their letters look like Markdown's marks, and can hide a link.
 - **Is a folder that gains an index page still the same folder?** It's taken to be, since no link
   could name it without reaching that page. A link to it is kept, with no note.
 - **Does `/g/a` in an inner `redirects.txt` lead to `g/a.md`?** The list at the top has to name a
   page in full. An inner one may be kept by hand, so `/g/a`, `/g/a.html` and an index page's `/g/`
   count there too, and stop that page from moving.
-- **May it look outside DOCS?** It doesn't. So it can't tell that a link or a symbolic link comes
-  back in through a symbolic link out there, and can break it. Nor can it see an unfinished move in
-  a folder above DOCS.
+- **Is a `README.md` beside an `index.md` an index page?** It's taken not to be, as a folder has just
+  one. So its links can get the note on a published address.
 
 ## Rules that must always hold
 1. Every link that worked before reaches the same page and heading, or the same folder,
@@ -33,15 +24,19 @@
 - A page is a `.md` or `.markdown` file. It's read as CommonMark, with GitHub's tables and
   footnotes, front matter, and MkDocs's admonitions. One in UTF-16 is refused. In any other that
   isn't UTF-8, a path is still read as UTF-8, and a new one is written in ASCII with `%` escapes.
+  Such a page is only noted, though a letter in Shift JIS, GBK or Big5 can hide a link.
 - In the outline, a comment fills a line, or follows a page or a folder and a blank. Any other `#`
   is part of a name.
 - `.git` and `node_modules` aren't read.
 - A picture is known by its extension. Any link to it is a use, and one with no users stays.
-  Pictures are placed even if their users don't move. Other files never move.
+  Pictures are placed even if their users don't move. Other files never move. Only pages get
+  redirects.
+- A page may take an address that another page leaves. That address then gets no redirect.
 - A picture whose name is taken in its new folder becomes `name-2.png`, and so on. A page whose
   address is taken is refused, and so is a new folder with a file's name. Names that differ only by
   case count as the same, and a folder's name is taken even if the moves empty it.
-- A folder can change its case, as from `guide/` to `Guide/`, only if nothing stays in it.
+- A folder can change its case, as from `guide/` to `Guide/`, only if nothing stays in it. Making
+  `Guide/` beside `guide/` is refused on any disk.
 - A link that still works is left as it's written, and so is one that was broken.
 - A broken link doesn't stop a move, and isn't a use of a picture. If the next run would read it as
   reaching a file in DOCS, even through a redirect or in another case, its note gives that file's
@@ -70,8 +65,8 @@
   which wins. Each line that stays gets a note if its old address, read as a link with no redirects,
   reaches a page that this run moves there. That's so even if the line leads to that same page.
 - An outline may name a page by an old address, so applying it twice moves no more pages. The
-  exception is one that gives a page another's address: a second run is refused, or if the pages
-  just trade places, trades them back.
+  exception is one that gives a page another's address, whose second run is refused. Pages that just
+  trade places may trade back on a second run.
 - After an interruption, `--apply` either finishes that move and stops, or undoes it and starts
   again. Until then a preview is refused, and so is any run on a folder above. A crash after the
   very last step leaves no trace, so the next run counts as a second one. One just before that

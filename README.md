@@ -33,6 +33,9 @@ line is a page, by its present path in DOCS. `->` gives it a new name, and `#` b
 Pages that aren't listed stay where they are, and their links are repaired too. Only pages in DOCS
 are read, so to repair the links in a repository's own README, give the whole repository as DOCS.
 
+Nothing outside DOCS is seen: not a page, a list of redirects, a symbolic link that leads back in, or
+an unfinished move in a folder above. So choose one DOCS, and keep to it for every run.
+
 ## Links
 It repairs inline links, pictures, `[label]: target` definitions, and HTML's `href`, `src`, `srcset`,
 `poster` and `data`. A link may name a page as `a.md`, `a`, `a.html` or `/guide/a.md`, or an index
@@ -60,6 +63,8 @@ lines that begin with `#`.
 
 A `redirects.txt` in a folder inside DOCS is never edited. A move is refused if one of its redirects,
 read from that folder, leads to the page. Its other lines are ignored.
+
+A redirect from `/start` is kept when a page moves to `start.md`, with a note that it may hide it.
 
 ## What's proved, checked and tested
 Proved, for every input:
@@ -90,7 +95,9 @@ Only tested:
   those that work through a redirect or in another case, and those that leave DOCS.
 - That an outline is refused for a clash of names only when there is one.
 - That the preview shows just the moves, changed lines and removed folders that applying makes, on
-  generated documentation. Its notes are tried on a table of paths and places.
+  generated documentation. Its notes on paths that aren't links are tried on a table of them.
+- That links and redirects get just the notes that they should, compared with the same model.
+- That a move is refused just if it would strand a redirect in an inner list.
 - That no symbolic link breaks, on generated chains of them that stay inside DOCS.
 - That no file is lost or overwritten, with a simulated crash, power cut or disk error at each step,
   and with two runs at once. These use fixed trees. Disk errors are also tried on generated ones.
