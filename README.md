@@ -81,6 +81,8 @@ Proved, for every input:
   page that moves, or from one that the list already had. That the moved pages are among the live
   ones is checked on every run. Working out which pages are live, parsing the list, following its
   chains to the right page without dropping one, and writing it are only tested.
+- A plan moves no page that a redirect in an inner list names in full. Finding and parsing those
+  lists is only tested, and so are shorter names such as `/a`.
 - Without `--apply`, files are only read, and the folder locked.
 
 Checked on every run, before anything is written: each page's new text is parsed again. Every link
@@ -97,7 +99,7 @@ Only tested:
 - That the preview shows just the moves, changed lines and removed folders that applying makes, on
   generated documentation. Its notes on paths that aren't links are tried on a table of them.
 - That links and redirects get just the notes that they should, compared with the same model.
-- That a move is refused just if it would strand a redirect in an inner list.
+- That an inner list stops a move only when one of its redirects leads to the page.
 - That no symbolic link breaks, on generated chains of them that stay inside DOCS.
 - That no file is lost or overwritten, with a simulated crash, power cut or disk error at each step,
   and with two runs at once. These use fixed trees. Disk errors are also tried on generated ones.

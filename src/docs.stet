@@ -5,7 +5,7 @@ import system
 import ./addresses { Address }
 import ./mentions
 import ./problems { refusal }
-import ./redirects
+import ./redirects { InnerLists }
 import ./symlinks { Symlinks }
 import ./tree { Tree }
 
@@ -13,6 +13,7 @@ pub data Docs {
   tree: Tree = Tree {},
   pages: Map<Address, List<u8>> = Map(),
   redirect_list: Text = "",
+  inner_lists: InnerLists = Map(),
   other_texts: Map<Address, List<u8>> = Map(),  // These are searched, but never changed.
   symlinks: Symlinks = Map(),
 }
@@ -45,7 +46,13 @@ pub fn read(folder: io.Folder, home: Address) -> Docs {
     if kind is :other_file and entry.name == redirects.file_name {
       docs.redirect_list = folder.read_text(entry.name)
     } else if kind is :other_file | :picture and mentions.is_worth_searching(entry.name) {
-      docs.other_texts[address] = folder.read(entry.name)
+      text = folder.read(entry.name)
+      if addresses.name_of(address) == redirects.file_name {
+        inner = addresses.folder_of(address)
+        docs.inner_lists[inner] = redirects.destinations_in(text.utf8_lossy(), inner)
+      }
+
+      docs.other_texts[address] = text
     }
   }
 

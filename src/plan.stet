@@ -56,6 +56,11 @@ pub fn make(docs: Docs, outline_text: Str) -> Plan {
       and every picture, to in placed { result.moves.get(picture) == to }
   }
 
+  // No page moves away from a redirect in an inner list.
+  claim if succeeds {
+    redirects.strands_none(docs.inner_lists, result.moves, docs.tree)
+  }
+
   // Nothing that moves gets the same address as anything else.
   claim if succeeds { moves.land_apart(result.moves, docs.tree) }
 
@@ -66,7 +71,7 @@ pub fn make(docs: Docs, outline_text: Str) -> Plan {
   for address, text in docs.pages { all_pages.push(pages.read(address, text, before)) }
 
   page_moves = moves.of_pages(places, docs.tree)
-  redirects.check_inner_lists(docs.other_texts, page_moves, before)
+  redirects.check_inner_lists(docs.inner_lists, page_moves, before)
   moved = moves.combined(page_moves, pictures.place(all_pages, page_moves, docs.tree))
   symlinks.check_none_break(docs.symlinks, moved, docs.tree)
 

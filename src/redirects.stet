@@ -1,7 +1,7 @@
 // The list of redirects. Each line is a comment, or an old address and the page that it now has:
 //
 //     /setup/install.md /guide/install.md
-import ./addresses { Address, Route, folder_of, name_of }
+import ./addresses { Address, Route }
 import ./moves { Moves, address_after }
 import ./problems { refusal, refuse_if_any }
 import ./site { Site }
@@ -12,6 +12,10 @@ pub const file_name = "redirects.txt"
 
 // The page that each old address leads to.
 pub type Redirects = Map<Address, Address>
+
+// The destinations in each list that's in a folder inside DOCS, by that folder. They're given
+// from the top of DOCS.
+pub type InnerLists = Map<Address, List<Address>>
 
 data Redirect { from: Address, to: Address }
 
@@ -114,23 +118,48 @@ pub fn check_name_is_free(after: Tree) {
   }
 }
 
-// A list in a folder inside DOCS is never edited, so the pages that it leads to have to stay.
-pub fn check_inner_lists(texts: Map<Address, List<u8>>, page_moves: Moves, before: Site) {
-  var problems = List<Text>()
-  for file, text in texts {
-    if name_of(file) != file_name { continue }
-    list = addresses.text(file)
-    for line in text.utf8_lossy().lines() {
-      redirect = parse_line(line) else continue
-      reach = before.look_up(Route { names: folder_of(file) + redirect.to }) else continue
+// Reads a list that's in this folder. Lines that aren't redirects are ignored.
+pub fn destinations_in(list: Str, folder: [Text]) -> List<Address> {
+  list.lines().filter_map(line => folder + (try parse_line(line)).to)
+}
+
+spec fn all_stay(pages: [Address], moved: Moves, before: Tree) -> Bool {
+  every page in pages {
+    if page.size > 0 and before.is_page(page) { not moved.has(page) }
+  }
+}
+
+pub spec fn strands_none(lists: InnerLists, moved: Moves, before: Tree) -> Bool {
+  every _, destinations in lists { all_stay(destinations, moved, before) }
+}
+
+// An inner list is never edited, so the pages that it leads to have to stay.
+pub fn check_inner_lists(lists: InnerLists, page_moves: Moves, before: Site) {
+  claim if succeeds { strands_none(lists, page_moves, before.tree) }
+
+  var problems = Set<Text>()
+  for folder, destinations in lists {
+    invariant if problems.is_empty() {
+      every done, pages in lists { _rest.has(done) or all_stay(pages, page_moves, before.tree) }
+    }
+
+    spec was_empty = problems.is_empty()
+    list = "{addresses.text(folder)}/{file_name}"
+    for at, to in destinations {
+      invariant if problems.is_empty() {
+        was_empty and all_stay(destinations[..at], page_moves, before.tree)
+      }
+
+      // In such a list, `/` can't mean a page that's beside its folder.
+      reach = before.look_up(Route { names: to }, prefers_folder: to == folder) else continue
       page = reach.place.names
-      if page_moves.has(page) and addresses.is_within(page, folder_of(file)) {
-        problems.push("{addresses.text(page)} can't move, as a redirect in {list} leads to it")
+      if page_moves.has(page) {
+        problems.add("{addresses.text(page)} can't move, as a redirect in {list} leads to it")
       }
     }
   }
 
-  refuse_if_any(Set.of(problems).keys())
+  refuse_if_any(problems.keys())
 }
 
 // Returns the list with these redirects. Its comments and its order are kept.

@@ -141,6 +141,8 @@ fn Site.places_named(self, page: Address, target: Target) -> List<Reach> {
 
 // Returns what's at a place, or the page that it's short for.
 pub fn Site.look_up(self, place: Route, prefers_folder: Bool = false) -> Reach? {
+  claim if place.names.size > 0 and @tree.is_page(place.names) { result?.place == place }
+
   if @is_out_of_sight(place) { return Reach { place } }
   is_folder = @tree.is_folder(place.names)
   if @tree.entries.has(place.names) and not is_folder { return Reach { place } }
