@@ -94,6 +94,7 @@ pub fn on_reused_addresses(page_moves: Moves, earlier: Redirects) -> List<Text> 
 }
 
 pub fn on_hidden_pages(list: Str, later: Redirects, page_moves: Moves, after: Tree) -> List<Text> {
+  if list.is_empty() { return [] }
   var notes = List<Text>()
   arrivals = Set.of(page_moves.values())
   without_redirects = Site(after)

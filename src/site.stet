@@ -64,11 +64,8 @@ pub fn Site.reach_if_published(self, page: Address, target: Target) -> Address? 
 pub fn Site.leads_to(self, page: Address, target: Target, place: Route) -> Bool {
   prefers_folder = target.prefers_folder()
   for named in @places_named(page, target) {
-    if @look_up(named.place, prefers_folder) is some(found) {
-      // A folder that gains an index page is still the same folder.
-      return found.place == place or (named.place == place and found.form is :as_folder)
-    }
-
+    if named.place == place { return prefers_folder or not @is_folder_behind_page(place) }
+    if @look_up(named.place, prefers_folder) is some(found) { return found.place == place }
     if @forgiven(named.place.names, prefers_folder) is some(found) and found.place != place {
       return false
     }
@@ -84,18 +81,23 @@ pub fn Site.path_to(self, page: Address, wanted: Reach, style: Target) -> Text {
     if @is_path_to(page, path, wanted.place) { return path }
   }
 
-  is_file = wanted.place.ups == 0 and @tree.is_file(wanted.place.names)
-  if not is_file and @look_up(wanted.place)?.form is some(:without_extension | :as_html) {
-    // It's a folder beside a page of its name, which any other style of link would mean.
+  if @is_folder_behind_page(wanted.place) {
     return spell(page, wanted, Target { ..style, is_from_top: false, ends_with_slash: true })
   }
 
+  is_file = wanted.place.ups == 0 and @tree.is_file(wanted.place.names)
   in_full = Target { ..style, ends_with_slash: style.ends_with_slash and not is_file }
   path = spell(page, wanted, in_full)
   if wanted.mount.is_empty() or @is_path_to(page, path, wanted.place) { return path }
 
   // /docs/a.md could now mean docs/a.md inside the documentation. A relative path means one thing.
   spell(page, wanted, Target { ..in_full, is_from_top: false })
+}
+
+// It has no index page, and a page of its name is beside it. Only a relative link that ends with /
+// reaches such a folder.
+fn Site.is_folder_behind_page(self, place: Route) -> Bool {
+  @tree.is_folder(place.names) and @look_up(place)?.form is some(:without_extension | :as_html)
 }
 
 fn Site.is_path_to(self, page: Address, path: Str, place: Route) -> Bool {
