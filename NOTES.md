@@ -6,8 +6,8 @@
 - **Does `/g/a` in an inner `redirects.txt` lead to `g/a.md`?** The list at the top has to name a
   page in full. An inner one may be kept by hand, so `/g/a`, `/g/a.html` and an index page's `/g/`
   count there too, and stop that page from moving.
-- **Is a `README.md` beside an `index.md` an index page?** It's taken not to be, as a folder has just
-  one. So its links can get the note on a published address.
+- **Is a `README.md` beside an `index.md` an index page?** It's taken not to be, as a folder has
+  just one. So its links can get the note on a published address.
 
 ## Rules that must always hold
 1. Every link that worked before reaches the same page and heading, or the same folder,

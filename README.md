@@ -20,8 +20,9 @@ a move is unfinished. After 3 or a crash, run it with `--apply` again on the sam
 delete `DOCS/.docmove-work`, which holds your files until then.
 
 ## The outline
-A line that ends with `/` is a folder, and the lines indented below it are what goes in it. Any other
-line is a page, by its present path in DOCS. `->` gives it a new name, and `#` begins a comment.
+A line that ends with `/` is a folder, and the lines indented below it are what goes in it. Any
+other line is a page, by its present path in DOCS. `->` gives it a new name, and `#` begins a
+comment.
 
     README.md
     getting-started/
@@ -33,27 +34,29 @@ line is a page, by its present path in DOCS. `->` gives it a new name, and `#` b
 Pages that aren't listed stay where they are, and their links are repaired too. Only pages in DOCS
 are read, so to repair the links in a repository's own README, give the whole repository as DOCS.
 
-Nothing outside DOCS is seen: not a page, a list of redirects, a symbolic link that leads back in, or
-an unfinished move in a folder above. So choose one DOCS, and keep to it for every run.
+Nothing outside DOCS is seen: not a page, a list of redirects, a symbolic link that leads back in,
+or an unfinished move in a folder above. So choose one DOCS, and keep to it for every run.
 
 ## Links
-It repairs inline links, pictures, `[label]: target` definitions, and HTML's `href`, `src`, `srcset`,
-`poster` and `data`. A link may name a page as `a.md`, `a`, `a.html` or `/guide/a.md`, or an index
-page by its folder, and keeps that style where it can.
+It repairs inline links, pictures, `[label]: target` definitions, and HTML's `href`, `src`,
+`srcset`, `poster` and `data`. A link may name a page as `a.md`, `a`, `a.html` or `/guide/a.md`, or
+an index page by its folder, and keeps that style where it can.
 
 A relative link that ends with `/`, such as `examples/`, means the folder if there is one and it has
-no index page. `examples` and `/examples/` mean `examples.md` if that's there too. If your site serves
-that page as `examples/`, the first link won't follow it, and you only get a note when it moves.
+no index page. `examples` and `/examples/` mean `examples.md` if that's there too. If your site
+serves that page as `examples/`, the first link won't follow it, and you only get a note when it
+moves.
 
-Links are relative to the file, and not to its published address. So `../b/`, written for a site that
-serves `a.md` as `a/`, isn't repaired to follow `b.md`. If it reaches no file or leaves DOCS, you get
-a note to check it when either page moves. If it happens to reach something in DOCS as it's written,
-it's taken to mean that, and you get no such note.
+Links are relative to the file, and not to its published address. So `../b/`, written for a site
+that serves `a.md` as `a/`, isn't repaired to follow `b.md`. If it reaches no file or leaves DOCS,
+you get a note to check it when either page moves. If it happens to reach something in DOCS as it's
+written, it's taken to mean that, and you get no such note.
 
 Code, front matter, templates such as `{{ site.baseurl }}/a.html` and files that aren't Markdown are
 never edited. The preview has a note for the paths that it finds going out of date there, and for
-each link that was already broken, with any file that it will come to reach. It only finds paths that have an extension and no spaces, in
-pages and in common kinds of text file inside DOCS, so check your site's navigation yourself.
+each link that was already broken, with any file that it will come to reach. It only finds paths
+that have an extension and no spaces, in pages and in common kinds of text file inside DOCS, so
+check your site's navigation yourself.
 
 ## Redirects
 `DOCS/redirects.txt` has a line for each old address of a page. You may add others, and comment
@@ -61,8 +64,8 @@ lines that begin with `#`.
 
     /setup/install.md /getting-started/install.md
 
-A `redirects.txt` in a folder inside DOCS is never edited. A move is refused if one of its redirects,
-read from that folder, leads to the page. Its other lines are ignored.
+A `redirects.txt` in a folder inside DOCS is never edited. A move is refused if one of its
+redirects, read from that folder, leads to the page. Its other lines are ignored.
 
 A redirect from `/start` is kept when a page moves to `start.md`, with a note that it may hide it.
 
@@ -73,7 +76,8 @@ Proved, for every input:
 - Replacing parts of a page keeps all the bytes between them.
 - In a plan, no page or picture gets the same address as another that moves, or as any file or
   folder that's there and doesn't move. Which names count as the same apart from case is only
-  tested. So is keeping clear of new folders and of a new `redirects.txt`, and carrying out the plan.
+  tested. So is keeping clear of new folders and of a new `redirects.txt`, and carrying out the
+  plan.
 - The plan puts each picture in the deepest folder that holds all its users' folders, even if it has
   to be numbered. Finding its users is only tested.
 - In the updated redirects, each reaches a live page in one hop, and each old address leads to the
@@ -86,9 +90,9 @@ Proved, for every input:
 - Without `--apply`, files are only read, and the folder locked.
 
 Checked on every run, before anything is written: each page's new text is parsed again. Every link
-that worked must reach the same file and heading, and every other byte must be the same. Otherwise
-the move is refused. This check uses the same parser and lookup as the repair, so it can't see a
-mistake in those.
+that worked must reach the same file and heading, or folder, and every other byte must be the same.
+Otherwise the move is refused. This check uses the same parser and lookup as the repair, so it can't
+see a mistake in those.
 
 Only tested:
 - Telling links from code. That's tried on generated pages of nested blocks whose links are known,
@@ -98,7 +102,7 @@ Only tested:
 - That an outline is refused for a clash of names only when there is one.
 - That the preview shows just the moves, changed lines and removed folders that applying makes, on
   generated documentation. Its notes on paths that aren't links are tried on a table of them.
-- That links and redirects get just the notes that they should, compared with the same model.
+- That links and redirects get just the notes that they should, compared with the model of links.
 - That an inner list stops a move only when one of its redirects leads to the page.
 - That no symbolic link breaks, on generated chains of them that stay inside DOCS.
 - That no file is lost or overwritten, with a simulated crash, power cut or disk error at each step,
