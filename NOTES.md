@@ -1,36 +1,43 @@
 # Notes
 
 ## Open questions about the spec
-- **Is a folder that gains an index page still the same folder?** It's taken to be, since no link
-  could name it without reaching that page. A link to it is kept, with no note.
-- **Does `/g/a` in an inner `redirects.txt` lead to `g/a.md`?** The list at the top has to name a
-  page in full. An inner one may be kept by hand, so `/g/a`, `/g/a.html` and an index page's `/g/`
-  count there too, and stop that page from moving.
-- **Is a `README.md` beside an `index.md` an index page?** It's taken not to be, as a folder has
-  just one. So its links can get the note on a published address.
+- **Which pages does a `/*` line cover once it has been applied?** The ticket's second run has no
+  notes. So the line is taken to cover a page that's in its destination and has an old address in its
+  folder. Any other page in the destination is still noted as not in the outline.
+- **Is a used picture numbered even if it's already in its place?** It's taken to be, so a carried
+  file that takes its name isn't refused.
+- **Should a line stay good if it carried no page?** No redirect records that folder, so a second
+  run is refused, as the folder isn't there.
+- **May a carried page take the address that another page's own line names?** It may, as that line
+  would win in a second run. But it's refused if that run would then carry the other page on, unless
+  the pages just trade places.
 
 ## Rules that must always hold
-1. Every link that worked before reaches the same page and heading, or the same folder,
-   afterward.
+1. Every link that worked before reaches the same file and heading afterward, or the same folder,
+   wherever that went.
 2. Text outside link targets, including code samples, stays byte for byte the same.
 3. Every redirect reaches a live page in one hop, and no old address is forgotten. In every list
    inside DOCS, a redirect that reached a live page still does.
 4. Each picture ends up beside its only user, or in the nearest folder that its users share.
-5. No file is lost or overwritten, even if the command is stopped halfway.
+5. No file of any kind is lost or overwritten, even if the command is stopped halfway.
 6. A preview changes nothing, and shows just what applying would do.
 7. A broken link never comes to reach a file without a note that names the file.
+8. A second run of an outline carries no file that the first one carried, unless pages traded places.
 
 ## Other rules
 - A page is a `.md` or `.markdown` file. It's read as CommonMark, with GitHub's tables and
   footnotes, front matter, and MkDocs's admonitions. One in UTF-16 is refused. In any other that
   isn't UTF-8, a path is still read as UTF-8, and a new one is written in ASCII with `%` escapes.
   Such a page is only noted, though a letter in Shift JIS, GBK or Big5 can hide a link.
-- In the outline, a comment fills a line, or follows a page or a folder and a blank. Any other `#`
-  is part of a name.
+- In the outline, a comment fills a line, or follows a page, a folder or a `/*` and a blank. Any
+  other `#` is part of a name.
 - `.git` and `node_modules` aren't read.
-- A picture is known by its extension. Any link to it is a use, and one with no users stays.
-  Pictures are placed even if their users don't move. Other files never move. Only pages get
-  redirects.
+- A picture is known by its extension. Any link to it is a use, and pictures are placed even if their
+  users don't move. An unused picture, or any other file, only moves if a `/*` line carries it. Only
+  pages get redirects. New ones come in the outline's order, and a line's in the order of its moves.
+- A carried file is refused for any clash that a page would be, except with a used picture. It's
+  also refused if it isn't a page, and would take an inner list's redirect away from one.
+- A redirect from `/setup` or `/setup/` isn't inside `setup`, so it doesn't excuse a missing folder.
 - A page may take an address that another page leaves. That address then gets no redirect.
 - A picture whose name is taken in its new folder becomes `name-2.png`, and so on. A page whose
   address is taken is refused, and so is a new folder with a file's name. Names that differ only by
@@ -55,12 +62,18 @@
 - A link that begins with `/` starts at DOCS, or failing that at a folder above it. One such as
   `/docs/a.md` becomes relative if it would otherwise reach a `docs/a.md` inside DOCS, or a redirect
   from there.
-- A folder's index page is `index.md`, `_index.md`, `README.md` or `readme.md`, in that order.
-- A folder that the moves empty is removed, unless a page links to it. The preview lists those.
+- A folder has just one index page: the first of `index.md`, `_index.md`, `README.md` and
+  `readme.md`. So links on a `README.md` beside an `index.md` can get the note on a published address.
+- A folder that gains an index page is still the same folder. A link to it is kept, with no note.
+  A link follows a carried folder even to a destination that has an index page.
+- A folder that the moves empty is removed, unless a link goes on naming it. The preview lists those.
+- Outside a link, a bare name such as `run.sh` is only noted if that file is carried.
 - Symbolic links aren't followed or changed. A move is refused if one leads to the file, or to a
   folder above it. One with a page's name can be linked to as a page can.
 - A redirect that leads to no page, loops or contradicts another is refused, for the writer to
   correct. One from an address that has a page is dropped.
+- The list at the top has to name a page in full. In an inner list, `/g/a`, `/g/a.html` and an index
+  page's `/g/` count too, and stop that page from moving.
 - A redirect from `/start` or `/start/` stays when a page moves to `start.md`, and the host decides
   which wins. Each line that stays gets a note if its old address, read as a link with no redirects,
   reaches a page that this run moves there. That's so even if the line leads to that same page.
