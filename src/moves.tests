@@ -4,7 +4,7 @@ import ./problems { Refusal }
 fn outcome(outline_text: Str) -> List<Text> {
   before = tree_of(["a.md", "b.md", "old/a.md", "LICENSE", "odd.md/c.md"])
   moves = of_pages(
-    places_in_outline(outline.parse(outline_text), before, Map()),
+    places_in_outline(outline.parse(outline_text).pages, before, Map()),
     before,
   ) catch Refusal(e) {
     return e.problems

@@ -112,3 +112,7 @@ pub fn on_hidden_pages(list: Str, later: Redirects, page_moves: Moves, after: Tr
 pub fn on_kept_folder(folder: Address, page: Address) -> Text {
   "{text(page)} links to the folder {text(folder)}, which will be empty"
 }
+
+pub fn on_bare_folder(line: Int, item: Str) -> Text {
+  "outline line {line}: nothing is listed under {item}"
+}

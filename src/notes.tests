@@ -132,3 +132,23 @@ test "a redirect that may hide a moved page is kept, with a note" {
 
     """
 }
+
+test "a folder with no line under it is noted last, without its indent or comment" {
+  outline = """
+    setup/ -> start/
+    start/
+      setup/  # all of it
+        # to come
+    guide/
+
+    # the first page
+      a.md
+    api/v2/
+    """
+  expect plan.make(docs_of([("a.md", ""), ("setup/b.md", "")]), outline).notes == [
+    "setup/b.md isn't in the outline, and stays",
+    "outline line 1: nothing is listed under setup/ -> start/",
+    "outline line 3: nothing is listed under setup/",
+    "outline line 9: nothing is listed under api/v2/",
+  ]
+}

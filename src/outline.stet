@@ -11,24 +11,32 @@ const blanks = ascii_set(" \t")
 
 pub data Entry { line: Int, from: Address, to: Address }
 
+pub data Outline {
+  pages: List<Entry> = [],
+  bare_folders: List<(Int, Text)> = [],  // each line that ends with / and has no line under it
+}
+
 // The lines that share an indent, and the folder that they're in.
 data Level { indent: Text, folder: Address }
 
 data BadLine { reason: Text }
 
-pub fn parse(outline: Str) -> List<Entry> {
-  var entries = List<Entry>(), problems = List<Text>(), levels = List<Level>()
+pub fn parse(outline: Str) -> Outline {
+  var parsed = Outline {}, problems = List<Text>(), levels = List<Level>()
   var just_opened: Address? = some([])
   for index, line in outline.trim_prefix("\u{feff}").lines() {
     item = without_comment(line).trim()
     if item.is_empty() or item.starts_with("#") { continue }
     {
+      depth = levels.size
       folder = folder_at(edit levels, line[..line.bytes.skip(0, blanks)], just_opened.take())
+      if levels.size > depth { _ = parsed.bare_folders.pop() }  // This line is under the last one.
       if item.strip_suffix("/") is some(path) {
         just_opened = folder  // If the name is bad, the lines below it are still checked.
         just_opened = folder + new_names(path)
+        parsed.bare_folders.push((index + 1, item))
       } else {
-        entries.push(parse_page(item, folder, index + 1))
+        parsed.pages.push(parse_page(item, folder, index + 1))
       }
     } catch BadLine(bad) {
       problems.push("outline line {index + 1}: {bad.reason}")
@@ -36,7 +44,7 @@ pub fn parse(outline: Str) -> List<Entry> {
   }
 
   refuse_if_any(problems)
-  entries
+  parsed
 }
 
 // A name may have a # in it, so a comment only begins after a whole folder or page, and a blank.

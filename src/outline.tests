@@ -1,7 +1,7 @@
 import ./problems { Refusal }
 
 fn moves(outline: Str) -> List<Text> {
-  parse(outline).map(entry => "{addresses.text(entry.from)} {addresses.text(entry.to)}")
+  parse(outline).pages.map(entry => "{addresses.text(entry.from)} {addresses.text(entry.to)}")
 }
 
 test "pages go in the folder that they're listed below" {
@@ -65,10 +65,10 @@ test "every mistake is reported with its line" {
 }
 
 test "a name that no disk could hold is refused" {
-  expect parse("{"x".repeat(255)}/").is_empty()
+  expect parse("{"x".repeat(255)}/").pages.is_empty()
   expect parse("{"x".repeat(256)}/") fails Refusal { .. }
 }
 
 test "any text is read or refused" (outline: Text) {
-  _ = parse(outline) catch _ { [] }
+  _ = parse(outline) catch _ { Outline {} }
 }

@@ -65,7 +65,8 @@ pub fn make(docs: Docs, outline_text: Str) -> Plan {
   claim if succeeds { moves.land_apart(result.moves, docs.tree) }
 
   earlier = redirects.read(docs.redirect_list, docs.tree)
-  places = moves.places_in_outline(outline.parse(outline_text), docs.tree, earlier)
+  parsed = outline.parse(outline_text)
+  places = moves.places_in_outline(parsed.pages, docs.tree, earlier)
   before = Site(docs.tree, earlier)
   var all_pages = List<Page>()
   for address, text in docs.pages { all_pages.push(pages.read(address, text, before)) }
@@ -99,6 +100,7 @@ pub fn make(docs: Docs, outline_text: Str) -> Plan {
     + notes.on_reused_addresses(page_moves, earlier)
     + notes.on_hidden_pages(docs.redirect_list, later, page_moves, after.tree)
     + kept_folders.map((folder, page) => notes.on_kept_folder(folder, page))
+    + parsed.bare_folders.map(((line, item)) => notes.on_bare_folder(line, item))
   emptied_folders =
     docs.tree.entries.keys().filter(address => is_gone_folder(address, docs.tree, after.tree))
   Plan { moves: moved, rewrites, emptied_folders, notes: all_notes }
