@@ -4,6 +4,9 @@ import ./moves { Moves, are_distinct }
 import ./pages { Page }
 import ./tree { Tree, loose_key }
 
+// The pages that use each picture, if any do.
+pub type Users = Map<Address, List<Address>>
+
 // Returns the deepest folder that holds all of these.
 fn nearest_shared(folders: [Address]) -> Address {
   require folders.size > 0
@@ -20,37 +23,36 @@ fn nearest_shared(folders: [Address]) -> Address {
   copy first[..depth]
 }
 
-// Returns the folders that each picture's users will be in. Any link to a picture is a use.
-fn folders_of_users(
-  all_pages: [Page],
-  page_moves: Moves,
-  before: Tree,
-) -> Map<Address, List<Address>> {
+// Any link to a picture is a use.
+pub fn find_users(all_pages: [Page], before: Tree) -> Users {
   claim every picture, _ in result { before.entries.get(picture) is some(:picture) }
-  claim every _, user_folders in result { user_folders.size > 0 }
+  claim every _, its_users in result { its_users.size > 0 }
 
-  var folders = Map<Address, List<Address>>()
+  var users = Users()
   for page in all_pages {
-    address = moves.address_after(page_moves, page.address)
     for place in page.places_reached() {
       if before.entries.get(place) is some(:picture) {
-        folders.get_or_insert(place, []).push(copy folder_of(address))
+        users.get_or_insert(place, []).push(page.address)
       }
     }
   }
 
-  folders
+  users
 }
 
-// A picture that no page uses stays. One whose name is taken in its new folder gets a number.
-pub fn place(all_pages: [Page], page_moves: Moves, before: Tree) -> Moves {
-  claim every picture, _ in result { before.entries.get(picture) is some(:picture) }
+fn folders_after(its_users: [Address], page_moves: Moves) -> List<Address> {
+  its_users.map(page => copy folder_of(moves.address_after(page_moves, page)))
+}
 
+// Places the pictures that are used. One whose name is taken in its new folder gets a number.
+pub fn place(users: Users, page_moves: Moves, before: Tree) -> Moves {
   // Just the pictures that have users are placed, and each ends up in the folder chosen for it.
-  spec users = folders_of_users(all_pages, page_moves, before)
   claim every picture, _ in result { users.has(picture) }
-  claim every picture, folders in users {
-    is_directly_in(moves.address_after(result, picture), nearest_shared(folders))
+  claim every picture, its_users in users {
+    is_directly_in(
+      moves.address_after(result, picture),
+      nearest_shared(folders_after(its_users, page_moves)),
+    )
   }
 
   // No picture lands on another, on a page that moves or on anything that stays.
@@ -67,8 +69,8 @@ pub fn place(all_pages: [Page], page_moves: Moves, before: Tree) -> Moves {
   }
 
   var wanted = Moves()
-  for picture, folders in folders_of_users(all_pages, page_moves, before) {
-    folder = nearest_shared(folders)
+  for picture, its_users in users {
+    folder = nearest_shared(folders_after(its_users, page_moves))
     if folder != folder_of(picture) { wanted[picture] = folder + ["{name_of(picture)}"] }
   }
 

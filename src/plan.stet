@@ -51,6 +51,10 @@ pub fn make(docs: Docs, outline_text: Str) -> Plan {
     last moves.of_pages returned chosen and chosen == moved_pages
   }
 
+  claim before pictures.place(given, _, _) {
+    last pictures.find_users returned found and found == given
+  }
+
   claim if succeeds {
     last pictures.place returned placed
       and every picture, to in placed { result.moves.get(picture) == to }
@@ -71,9 +75,10 @@ pub fn make(docs: Docs, outline_text: Str) -> Plan {
   var all_pages = List<Page>()
   for address, text in docs.pages { all_pages.push(pages.read(address, text, before)) }
 
+  users = pictures.find_users(all_pages, docs.tree)
   page_moves = moves.of_pages(places, docs.tree)
   redirects.check_inner_lists(docs.inner_lists, page_moves, before)
-  moved = moves.combined(page_moves, pictures.place(all_pages, page_moves, docs.tree))
+  moved = moves.combined(page_moves, pictures.place(users, page_moves, docs.tree))
   symlinks.check_none_break(docs.symlinks, moved, docs.tree)
 
   var tree_after = moves.tree_after(moved, docs.tree)
