@@ -187,3 +187,86 @@ test "a page can't move away from a redirect in an inner list, but another page 
     expect read_file("repo/docs/redirects.txt") == list
   })
 }
+
+test "a folder can be carried into one inside it" with scenarios {
+  files: List<(Str, [u8])> = [
+    ("docs/api/a.md", "![p](img/p.png)\n[b](v1/b.md)\n"),
+    ("docs/api/img/p.png", "used\n"),
+    ("docs/api/p.png", "unused\n"),
+    ("docs/api/v1/b.md", "# B\n"),
+    ("docs/index.md", "[api](api/)\n"),
+    ("outline", "api/\n  v1/\n    api/*\n  v2/  # to come\n"),
+  ]
+  with_files(files, () => {
+    expect run_command("docs outline").stdout == """
+      move api/a.md -> api/v1/a.md
+          1 - ![p](img/p.png)
+          1 + ![p](p-2.png)
+          2 - [b](v1/b.md)
+          2 + [b](b.md)
+      move api/img/p.png -> api/v1/p-2.png
+      move api/p.png -> api/v1/p.png
+      remove api/img/
+      edit redirects.txt
+            + /api/a.md /api/v1/a.md
+      note: index.md isn't in the outline, and stays
+      note: outline line 4: nothing is listed under v2/
+      3 files to move, 2 to edit.
+      Nothing was changed. To do this, add --apply.
+
+      """
+  })
+}
+
+test "a carried file is refused if its name is taken" with scenarios {
+  files: List<(Str, [u8])> = [
+    ("docs/a/x.md", "# X\n"),
+    ("docs/a/manual.pdf", "one\n"),
+    ("docs/guide/y.md", "# Y\n"),
+    ("docs/guide/Manual.pdf", "two\n"),
+    ("outline", "guide/\n  a/*\n"),
+  ]
+  with_files(files, () => {
+    before = docs_on_disk()
+    expect run_command(each("docs outline", "docs outline --apply")) == CommandResult {
+      exit_code: 1,
+      stderr: "docmove: a/manual.pdf can't move to guide/manual.pdf: guide/Manual.pdf would be there too\n",
+    }
+
+    expect docs_on_disk() == before
+  })
+}
+
+test "node_modules isn't carried" with scenarios {
+  files: List<(Str, [u8])> = [
+    ("docs/setup/a.md", "# A\n"),
+    ("docs/setup/demo/node_modules/x/index.js", "x\n"),
+    ("outline", "start/\n  setup/*\n"),
+  ]
+  with_files(files, () => {
+    before = docs_on_disk()
+    expect run_command(each("docs outline", "docs outline --apply")) == CommandResult {
+      exit_code: 1,
+      stderr: "docmove: outline line 2: setup/demo/node_modules can't be carried: move it yourself\n",
+    }
+
+    expect docs_on_disk() == before
+  })
+}
+
+test "a misspelled folder is refused" with scenarios {
+  files: List<(Str, [u8])> = [
+    ("docs/setup/a.md", "# A\n"),
+    ("docs/redirects.txt", "/setups.md /setup/a.md\n"),
+    ("outline", "start/\n  setups/*\n"),
+  ]
+  with_files(files, () => {
+    before = docs_on_disk()
+    expect run_command(each("docs outline", "docs outline --apply")) == CommandResult {
+      exit_code: 1,
+      stderr: "docmove: outline line 2: there's no folder setups\n",
+    }
+
+    expect docs_on_disk() == before
+  })
+}

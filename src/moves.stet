@@ -1,4 +1,4 @@
-// Decides where the outline's pages go.
+// Decides where the outline's files go.
 import ./addresses { Address }
 import ./outline { Entry }
 import ./problems { refusal, refuse_if_any }
@@ -24,33 +24,38 @@ pub spec fn land_apart(moves: Moves, before: Tree) -> Bool {
   }
 }
 
-// Returns where each page that the outline lists belongs, even if it's there already. A page may
-// be listed by an old address, so an outline stays good once it has been applied.
-pub fn places_in_outline(entries: [Entry], before: Tree, earlier: Redirects) -> Moves {
+// Returns these entries with their pages' present addresses. A page may be listed by an old
+// address, so an outline stays good once it has been applied.
+pub fn find_pages(entries: [Entry], before: Tree, earlier: Redirects) -> List<Entry> {
   claim if succeeds {
-    every page, _ in result { before.is_page(page) }
+    every entry in result { before.is_page(entry.from) }
   }
 
-  var places = Moves(), problems = List<Text>()
+  var found = List<Entry>(), seen = Set<Address>(), problems = List<Text>()
   for entry in entries {
     page = earlier.get(entry.from) else entry.from
     name = addresses.text(page)
     if not before.is_page(page) {
       problems.push("outline line {entry.line}: there's no page {name}")
-    } else if places.has(page) {
+    } else if not seen.add(page) {
       problems.push("outline line {entry.line}: {name} is listed twice")
     } else {
-      places[page] = entry.to
+      found.push(Entry { line: entry.line, from: page, to: entry.to })
     }
   }
 
   refuse_if_any(problems)
-  places
+  found
 }
 
-// Refuses if a page would land on something else, even one whose name differs only by its case.
-pub fn of_pages(places: Moves, before: Tree) -> Moves {
-  // Just the pages that aren't in their places move, and they move to those places.
+// Returns where each of these files belongs, even if it's there already, in the outline's order.
+pub fn places_in_outline(entries: [Entry]) -> Moves {
+  Map.of(entries.sorted_by(entry => entry.line), entry => (entry.from, entry.to))
+}
+
+// Refuses if a file would land on something else, even one whose name differs only by its case.
+pub fn of_files(places: Moves, before: Tree) -> Moves {
+  // Just the files that aren't in their places move, and they move to those places.
   claim if succeeds {
     every from, to in result { from != to and places.get(from) == to }
   }
@@ -128,6 +133,15 @@ fn blocker_above(address: Address, blockers: Map<Text, Address>, before: Tree) -
   }
 
   none
+}
+
+pub fn pages_among(moves: Moves, before: Tree) -> Moves {
+  claim every page, to in result { before.is_page(page) and moves.get(page) == to }
+  claim every file, _ in moves { result.has(file) == before.is_page(file) }
+
+  var of_pages = copy moves
+  of_pages.retain((file, _) => before.is_page(file))
+  of_pages
 }
 
 pub fn combined(first: Moves, second: Moves) -> Moves {

@@ -3,8 +3,8 @@ import ./problems { Refusal }
 
 fn outcome(outline_text: Str) -> List<Text> {
   before = tree_of(["a.md", "b.md", "old/a.md", "LICENSE", "odd.md/c.md"])
-  moves = of_pages(
-    places_in_outline(outline.parse(outline_text).pages, before, Map()),
+  moves = of_files(
+    places_in_outline(find_pages(outline.parse(outline_text).pages, before, Map())),
     before,
   ) catch Refusal(e) {
     return e.problems
@@ -42,5 +42,5 @@ test "a new folder can't differ from a file only by its case, but one that's the
   expect outcome("license/\n  a.md")
     == ["a.md can't move to license/a.md: LICENSE isn't a plain folder"]
   places = Map.of_pairs([(addresses.parse("a.md"), addresses.parse("build/a.md"))])
-  expect of_pages(places, tree_of(["a.md", "BUILD", "build/b.md"])) == places
+  expect of_files(places, tree_of(["a.md", "BUILD", "build/b.md"])) == places
 }

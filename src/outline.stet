@@ -1,8 +1,10 @@
-// Reads an outline, which lists each page below the folder that it should be in:
+// Reads an outline, which lists each page, or all of a folder, below the folder that it should be
+// in:
 //
 //     guide/
 //       setup/install.md
 //       misc/tutorial.md -> first-steps.md
+//       samples/*
 import ./addresses { Address }
 import ./problems { refuse_if_any }
 import ./tree
@@ -13,6 +15,7 @@ pub data Entry { line: Int, from: Address, to: Address }
 
 pub data Outline {
   pages: List<Entry> = [],
+  folders: List<Entry> = [],             // the `folder/*` lines
   bare_folders: List<(Int, Text)> = [],  // each line that ends with / and has no line under it
 }
 
@@ -35,6 +38,8 @@ pub fn parse(outline: Str) -> Outline {
         just_opened = folder  // If the name is bad, the lines below it are still checked.
         just_opened = folder + new_names(path)
         parsed.bare_folders.push((index + 1, item))
+      } else if item.strip_suffix("/*") is some(path) {
+        parsed.folders.push(parse_folder(path, folder, index + 1))
       } else {
         parsed.pages.push(parse_page(item, folder, index + 1))
       }
@@ -52,7 +57,9 @@ fn without_comment(line: Str) -> Str {
   for at in 1..line.size {
     if line[at] != '#' or not blanks.has(line[at - 1]) { continue }
     item = line[..at].trim_end()
-    if item.ends_with("/") or tree.kind_of_file(item) is :page { return item }
+    if item.ends_with("/") or item.ends_with("/*") or tree.kind_of_file(item) is :page {
+      return item
+    }
   }
 
   line
@@ -87,6 +94,14 @@ fn parse_page(item: Str, folder: Address, line: Int) -> Entry {
 
   if name.has('/') { fail BadLine { reason: "the new name {name} has a / in it" } }
   Entry { line, from, to: folder + new_names(name) }
+}
+
+fn parse_folder(path: Str, to: Address, line: Int) -> Entry {
+  if path is "" | "." {
+    fail BadLine { reason: "{path}/* names all of DOCS, not a folder in it" }
+  }
+
+  Entry { line, from: addresses.parse(path.trim_prefix("./")), to }
 }
 
 fn new_names(path: Str) -> Address {

@@ -36,6 +36,12 @@ test "a comment may follow a page or a folder" {
   expect moves("guide/  # was setup/\n  a.md -> start.md # was intro.md") == ["a.md guide/start.md"]
 }
 
+test "a line that ends with /* names a folder in DOCS, and has nothing under it" {
+  expect parse("a/*\ng/\n  ./b/C #/*  # was c/").folders
+    == [Entry { line: 1, from: ["a"], to: [] }, Entry { line: 3, from: ["b", "C #"], to: ["g"] }]
+  expect parse(each("*", "/*", "./*", "a/**", "a/*.pdf", "a/*\n  b.md")) fails Refusal { .. }
+}
+
 const comment_words: List<Text> = [" ", "#", "was", "old/", "c.md", " -> "]
 
 test "comments change nothing, and a name may still have a #" (picks: [List<u8>; 5]) {

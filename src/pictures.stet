@@ -40,57 +40,57 @@ pub fn find_users(all_pages: [Page], before: Tree) -> Users {
   users
 }
 
-fn folders_after(its_users: [Address], page_moves: Moves) -> List<Address> {
-  its_users.map(page => copy folder_of(moves.address_after(page_moves, page)))
+fn folders_after(its_users: [Address], moved: Moves) -> List<Address> {
+  its_users.map(page => copy folder_of(moves.address_after(moved, page)))
 }
 
 // Places the pictures that are used. One whose name is taken in its new folder gets a number.
-pub fn place(users: Users, page_moves: Moves, before: Tree) -> Moves {
+pub fn place(users: Users, moved: Moves, before: Tree) -> Moves {
   // Just the pictures that have users are placed, and each ends up in the folder chosen for it.
   claim every picture, _ in result { users.has(picture) }
   claim every picture, its_users in users {
     is_directly_in(
       moves.address_after(result, picture),
-      nearest_shared(folders_after(its_users, page_moves)),
+      nearest_shared(folders_after(its_users, moved)),
     )
   }
 
-  // No picture lands on another, on a page that moves or on anything that stays.
+  // No picture lands on another, on a file that moves or on anything that stays.
   claim are_distinct(result)
 
   claim every _, to in result {
-    every _, page in page_moves { loose_key(page) != loose_key(to) }
+    every _, page in moved { loose_key(page) != loose_key(to) }
   }
 
   claim every _, to in result {
     every other, _ in before.entries {
-      page_moves.has(other) or result.has(other) or loose_key(other) != loose_key(to)
+      moved.has(other) or result.has(other) or loose_key(other) != loose_key(to)
     }
   }
 
   var wanted = Moves()
   for picture, its_users in users {
-    folder = nearest_shared(folders_after(its_users, page_moves))
+    folder = nearest_shared(folders_after(its_users, moved))
     if folder != folder_of(picture) { wanted[picture] = folder + ["{name_of(picture)}"] }
   }
 
-  with_free_names(wanted, keys_taken(wanted, page_moves, before))
+  with_free_names(wanted, keys_taken(wanted, moved, before))
 }
 
 // Even a folder that the moves empty keeps its name taken, since a page may link to it.
-fn keys_taken(leaving: Moves, page_moves: Moves, before: Tree) -> Set<Text> {
+fn keys_taken(leaving: Moves, moved: Moves, before: Tree) -> Set<Text> {
   claim every address, _ in before.entries {
-    page_moves.has(address) or leaving.has(address) or result.has(loose_key(address))
+    moved.has(address) or leaving.has(address) or result.has(loose_key(address))
   }
 
-  claim every _, to in page_moves { result.has(loose_key(to)) }
+  claim every _, to in moved { result.has(loose_key(to)) }
 
   var taken = Set<Text>()
   for address, _ in before.entries {
-    if not page_moves.has(address) and not leaving.has(address) { taken.add(loose_key(address)) }
+    if not moved.has(address) and not leaving.has(address) { taken.add(loose_key(address)) }
   }
 
-  for _, to in page_moves {
+  for _, to in moved {
     for depth in 1..to.size { taken.add(loose_key(to[..depth])) }
     taken.add(loose_key(to))
   }

@@ -1,5 +1,6 @@
 // Works out everything that a run will do, without touching the disk.
 import ./addresses { Address }
+import ./carry
 import ./docs { Docs }
 import ./journal { Change, FileChange }
 import ./mentions { Search }
@@ -37,18 +38,18 @@ pub fn make(docs: Docs, outline_text: Str) -> Plan {
 
   // The redirects are worked out from all the pages that move, and the plan makes those moves.
   claim before redirects.updated(_, moved_pages, _) {
-    last moves.of_pages returned chosen and chosen == moved_pages
+    last moves.of_files returned chosen and moves.pages_among(chosen, docs.tree) == moved_pages
   }
 
   claim if succeeds { redirects.write called }
   claim if succeeds {
-    last moves.of_pages returned chosen
-      and every page, to in chosen { result.moves.get(page) == to }
+    last moves.of_files returned chosen
+      and every file, to in chosen { result.moves.get(file) == to }
   }
 
   // The pictures are placed by where those pages go, and the plan moves them there.
-  claim before pictures.place(_, moved_pages, _) {
-    last moves.of_pages returned chosen and chosen == moved_pages
+  claim before pictures.place(_, moved_files, _) {
+    last moves.of_files returned chosen and chosen == moved_files
   }
 
   claim before pictures.place(given, _, _) {
@@ -70,15 +71,19 @@ pub fn make(docs: Docs, outline_text: Str) -> Plan {
 
   earlier = redirects.read(docs.redirect_list, docs.tree)
   parsed = outline.parse(outline_text)
-  places = moves.places_in_outline(parsed.pages, docs.tree, earlier)
+  listed = moves.find_pages(parsed.pages, docs.tree, earlier)
+  lines = carry.Lines(parsed.folders, docs.tree)
   before = Site(docs.tree, earlier)
   var all_pages = List<Page>()
   for address, text in docs.pages { all_pages.push(pages.read(address, text, before)) }
 
   users = pictures.find_users(all_pages, docs.tree)
-  page_moves = moves.of_pages(places, docs.tree)
-  redirects.check_inner_lists(docs.inner_lists, page_moves, before)
-  moved = moves.combined(page_moves, pictures.place(users, page_moves, docs.tree))
+  carried = lines.files(docs.tree, Set.of(listed.map(entry => copy entry.from) + users.keys()))
+  places = moves.places_in_outline(listed + carried)
+  file_moves = moves.of_files(places, docs.tree)
+  page_moves = moves.pages_among(file_moves, docs.tree)
+  redirects.check_inner_lists(docs.inner_lists, file_moves, before)
+  moved = moves.combined(file_moves, pictures.place(users, file_moves, docs.tree))
   symlinks.check_none_break(docs.symlinks, moved, docs.tree)
 
   var tree_after = moves.tree_after(moved, docs.tree)

@@ -133,28 +133,28 @@ pub spec fn strands_none(lists: InnerLists, moved: Moves, before: Tree) -> Bool 
   every _, destinations in lists { all_stay(destinations, moved, before) }
 }
 
-// An inner list is never edited, so the pages that it leads to have to stay.
-pub fn check_inner_lists(lists: InnerLists, page_moves: Moves, before: Site) {
-  claim if succeeds { strands_none(lists, page_moves, before.tree) }
+// An inner list is never edited, so the files that it leads to have to stay.
+pub fn check_inner_lists(lists: InnerLists, moved: Moves, before: Site) {
+  claim if succeeds { strands_none(lists, moved, before.tree) }
 
   var problems = Set<Text>()
   for folder, destinations in lists {
     invariant if problems.is_empty() {
-      every done, pages in lists { _rest.has(done) or all_stay(pages, page_moves, before.tree) }
+      every done, files in lists { _rest.has(done) or all_stay(files, moved, before.tree) }
     }
 
     spec was_empty = problems.is_empty()
     list = "{addresses.text(folder)}/{file_name}"
     for at, to in destinations {
       invariant if problems.is_empty() {
-        was_empty and all_stay(destinations[..at], page_moves, before.tree)
+        was_empty and all_stay(destinations[..at], moved, before.tree)
       }
 
       // In such a list, `/` can't mean a page that's beside its folder.
       reach = before.look_up(Route { names: to }, prefers_folder: to == folder) else continue
-      page = reach.place.names
-      if page_moves.has(page) {
-        problems.add("{addresses.text(page)} can't move, as a redirect in {list} leads to it")
+      file = reach.place.names
+      if moved.has(file) {
+        problems.add("{addresses.text(file)} can't move, as a redirect in {list} leads to it")
       }
     }
   }

@@ -1,0 +1,77 @@
+import ./helpers { docs_of }
+import ./docs { Docs }
+import ./plan
+import ./problems { Refusal }
+
+// Returns the moves, or else the reasons for refusing them.
+fn outcome_for(before: Docs, outline_text: Str) -> List<Text> {
+  planned = plan.make(before, outline_text) catch Refusal(e) { return e.problems }
+  planned.moves.map((from, to) => "{text(from)} {text(to)}")
+}
+
+fn outcome(paths: [Str], outline_text: Str) -> List<Text> {
+  outcome_for(docs_of(paths.map(path => (path, ""))), outline_text)
+}
+
+test "a line carries files of every kind, and keeps their subfolders" {
+  paths = ["a/.pages", "a/b/p.png", "a/x.md", "ab/x.md", "c/run.sh", "g/y.md"]
+  expect outcome(paths, "g/\n  a/*\n  c/*")
+    == ["a/.pages g/.pages", "a/b/p.png g/b/p.png", "a/x.md g/x.md", "c/run.sh g/run.sh"]
+  expect outcome(paths, "a/b/*") == ["a/b/p.png p.png"]
+}
+
+test "a page's own line wins, and then the deepest folder's, in any order" {
+  lines = ["g/\n  a/*", "h/\n  a/b/*", "a/b/x.md"]
+  outline_text = each(lines.join("\n"), lines.reversed().join("\n"))
+  expect outcome(["a/b/x.md", "a/b/y.md", "a/z.md"], outline_text).sorted()
+    == ["a/b/x.md x.md", "a/b/y.md h/y.md", "a/z.md g/z.md"]
+}
+
+test "what's already in a destination inside the folder stays" {
+  paths = ["api/a.md", "api/v1/b.md", "api/v1/redirects.txt"]
+  expect outcome(paths, "api/v1/\n  api/*") == ["api/a.md api/v1/a.md"]
+  expect outcome(paths, "api/\n  api/*").is_empty()
+}
+
+test "only pages get redirects, in the outline's order" {
+  before = docs_of([("a/x.md", ""), ("b/m.pdf", ""), ("b/y.md", ""), ("b/z.md", ""), ("c.md", "")])
+  expect plan.make(before, "g/\n  b/*\n  c.md\n  a/*").rewrites.get(["redirects.txt"])?.utf8_lossy()
+    == "/b/y.md /g/y.md\n/b/z.md /g/z.md\n/c.md /g/c.md\n/a/x.md /g/x.md\n"
+}
+
+test "each folder has to exist, and be listed once" {
+  expect outcome(["a/x.md"], "a/*\nb/*\na/x.md/*\n../docs/*\ng/\n  ./a/*") == [
+    "outline line 2: there's no folder b",
+    "outline line 3: a/x.md isn't a plain folder",
+    "outline line 4: there's no folder ../docs",
+    "outline line 6: a is listed twice",
+  ]
+}
+
+test "a carried file never lands on something else" {
+  expect outcome(["a/m.pdf", "b/m.pdf"], "a/*\nb/*")
+    == ["b/m.pdf can't move to m.pdf: a/m.pdf would be there too"]
+  expect outcome(["a/a"], "a/*") == ["a/a can't move to a: that's a folder"]
+  expect outcome(["a/v1"], "a/v1/\n  a/*")
+    == ["a/v1 can't move to a/v1/v1: a/v1 isn't a plain folder"]
+}
+
+test "a symbolic link or a list of redirects is never carried, but may stay" {
+  var before = docs_of([("a/b/redirects.txt", "")])
+  before.tree.add(["a", "latest"], :opaque)
+  expect outcome_for(before, "a/\n  a/*").is_empty()
+  expect outcome_for(before, "g/\n  a/*") == [
+    "outline line 2: a/b/redirects.txt can't be carried: move it yourself",
+    "outline line 2: a/latest can't be carried: move it yourself",
+  ]
+}
+
+test "a file isn't carried away from a symbolic link or an inner list" {
+  var before = docs_of([("v/a/m.pdf", "")])
+  before.symlinks[["latest"]] = each("v/a/m.pdf", "v")
+  expect outcome_for(before, "v/a/*")
+    == ["v/a/m.pdf can't move, as the symbolic link latest leads to it"]
+  before.inner_lists[["v"]] = redirects.destinations_in("/old /a/m.pdf", ["v"])
+  expect outcome_for(before, "v/a/*")
+    == ["v/a/m.pdf can't move, as a redirect in v/redirects.txt leads to it"]
+}
