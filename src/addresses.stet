@@ -23,6 +23,16 @@ pub fn name_of(file: [Text]) -> Str {
   file[file.size - 1]
 }
 
+// Returns every folder that holds one of these files, apart from the top.
+pub fn folders_above(files: [Address]) -> Set<Address> {
+  var folders = Set<Address>()
+  for file in files {
+    for depth in 1..file.size { folders.add(copy file[..depth]) }
+  }
+
+  folders
+}
+
 pub spec fn holds(folder: [Text], address: [Text]) -> Bool {
   folder.size <= address.size and every i in 0..folder.size { folder[i] == address[i] }
 }

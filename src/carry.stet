@@ -1,18 +1,21 @@
 // Works out what the outline's `folder/*` lines carry, and where to.
 import ./addresses { Address, folder_of, is_within, name_of, text }
+import ./moves
 import ./outline { Entry }
 import ./problems { refuse_if_any }
-import ./redirects
+import ./redirects { Redirects }
 import ./tree { Tree }
 
 pub type Lines { by_folder: Map<Address, Entry> }
 
-pub fn Lines.new(entries: [Entry], before: Tree) -> Lines {
+// A folder may be gone if an old address is inside it, so an outline stays good once it's applied.
+pub fn Lines.new(entries: [Entry], before: Tree, earlier: Redirects) -> Lines {
+  old_folders = addresses.folders_above(earlier.keys())
   var by_folder = Map<Address, Entry>(), problems = List<Text>()
   for entry in entries {
     if by_folder.has(entry.from) {
       problems.push("outline line {entry.line}: {text(entry.from)} is listed twice")
-    } else if before.is_folder(entry.from) {
+    } else if before.is_folder(entry.from) or old_folders.has(entry.from) {
       by_folder[entry.from] = entry
     } else if before.entries.has(entry.from) {
       problems.push("outline line {entry.line}: {text(entry.from)} isn't a plain folder")
@@ -56,4 +59,29 @@ pub fn Lines.files(self, before: Tree, placed: Set<Address>) -> List<Entry> {
 
   refuse_if_any(problems)
   entries
+}
+
+// Returns the pages that are in a line's destination, and have an old address in its folder.
+pub fn Lines.pages_carried_earlier(self, earlier: Redirects) -> List<Address> {
+  earlier.filter_map((from, page) => {
+    if is_within(page, (try @deciding(from)).to) { copy page } else { none }
+  })
+}
+
+// Refuses if a second run would carry a file on again. No two files may share a destination.
+pub fn Lines.check_second_run(self, carried: [Entry], page_lines: [Entry], before: Tree) {
+  named = Map.of(page_lines, entry => (entry.from, entry.to))
+  var problems = List<Text>()
+  for Entry { from, to, .. } in carried {
+    // A page that takes the address in another's line would follow that line, to displace the
+    // other. If the last one displaced is where this page came from, they only trade places.
+    var last = to
+    while before.is_page(from) and named.get(last) is some(next) { last = next }
+    if last != from and @deciding(last) is some(line) and destination(line, last) != last {
+      reason = "in a second run, outline line {line.line} would carry {text(last)} on"
+      problems.push(moves.cannot_move(from, to, reason))
+    }
+  }
+
+  refuse_if_any(problems)
 }

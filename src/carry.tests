@@ -75,3 +75,32 @@ test "a file isn't carried away from a symbolic link or an inner list" {
   expect outcome_for(before, "v/a/*")
     == ["v/a/m.pdf can't move, as a redirect in v/redirects.txt leads to it"]
 }
+
+test "a folder that's gone may be listed just if an old address is inside it" {
+  before = docs_of([("g/x.md", ""), ("redirects.txt", "/a/b/x.md /g/x.md\n/c/ /g/x.md")])
+  expect outcome_for(before, "a/*\na/b/*").is_empty()
+  expect outcome_for(before, "c/*") == ["outline line 1: there's no folder c"]
+}
+
+test "a line still covers the pages that it carried, and no others" {
+  list = "/a/x.md /g/x.md\n/a/z.md /z.md"
+  before = docs_of([("g/x.md", ""), ("g/y.md", ""), ("z.md", ""), ("redirects.txt", list)])
+  expect plan.make(before, "g/\n  a/*").notes
+    == ["g/y.md isn't in the outline, and stays", "z.md isn't in the outline, and stays"]
+}
+
+test "a line may not carry a file into its own way, or into a listed folder that's gone" {
+  expect outcome(["a/a/m.pdf"], "a/*")
+    == ["a/a/m.pdf can't move to a/m.pdf: in a second run, outline line 1 would carry a/m.pdf on"]
+  before = docs_of([("g/x.md", ""), ("redirects.txt", "/a/x.md /g/x.md")])
+  expect outcome_for(before, "g/\n  a/*\na/\n  g/*")
+    == ["g/x.md can't move to a/x.md: in a second run, outline line 2 would carry a/x.md on"]
+}
+
+test "a carried page may take a listed page's address, unless a second run would pass them on" {
+  paths = ["a/x.md", "b/x.md", "c/m.pdf"]
+  expect outcome(paths, "b/\n  a/*\na/\n  b/x.md") == ["a/x.md b/x.md", "b/x.md a/x.md"]
+  expect outcome(paths, "b/\n  a/*\nc/\n  b/x.md") == ["a/x.md b/x.md", "b/x.md c/x.md"]
+  expect outcome(paths, "b/\n  a/*\nc/\n  b/x.md\nc/*")
+    == ["a/x.md can't move to b/x.md: in a second run, outline line 5 would carry c/x.md on"]
+}

@@ -270,3 +270,20 @@ test "a misspelled folder is refused" with scenarios {
     expect docs_on_disk() == before
   })
 }
+
+test "a file isn't carried to where a second run would carry it on" with scenarios {
+  files: List<(Str, [u8])> = [
+    ("docs/drafts/new.md", "# New\n"),
+    ("docs/guide/old.md", "# Old\n"),
+    ("outline", "archive/\n  guide/*\nguide/\n  drafts/*\n"),
+  ]
+  with_files(files, () => {
+    before = docs_on_disk()
+    expect run_command(each("docs outline", "docs outline --apply")) == CommandResult {
+      exit_code: 1,
+      stderr: "docmove: drafts/new.md can't move to guide/new.md: in a second run, outline line 2 would carry guide/new.md on\n",
+    }
+
+    expect docs_on_disk() == before
+  })
+}

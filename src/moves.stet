@@ -108,13 +108,12 @@ pub fn of_files(places: Moves, before: Tree) -> Moves {
     }
 
     key = loose_key(to)
-    move = "{addresses.text(from)} can't move to {addresses.text(to)}"
     if files.get(key) is some(other) {
-      problems.push("{move}: {addresses.text(other)} would be there too")
+      problems.push(cannot_move(from, to, "{addresses.text(other)} would be there too"))
     } else if folders.has(key) {
-      problems.push("{move}: that's a folder")
+      problems.push(cannot_move(from, to, "that's a folder"))
     } else if blocker_above(to, blockers, before) is some(blocker) {
-      problems.push("{move}: {addresses.text(blocker)} isn't a plain folder")
+      problems.push(cannot_move(from, to, "{addresses.text(blocker)} isn't a plain folder"))
     }
 
     files[key] = from
@@ -122,6 +121,10 @@ pub fn of_files(places: Moves, before: Tree) -> Moves {
 
   refuse_if_any(problems)
   moves
+}
+
+pub fn cannot_move(from: Address, to: Address, reason: Str) -> Text {
+  "{addresses.text(from)} can't move to {addresses.text(to)}: {reason}"
 }
 
 // Finds a file or a link that's where one of this address's folders has to be. `blockers` has them
@@ -156,11 +159,7 @@ pub fn combined(first: Moves, second: Moves) -> Moves {
 
 // A folder that the moves leave empty is gone afterward.
 pub fn tree_after(moves: Moves, before: Tree) -> Tree {
-  var left = Set<Address>()
-  for from, _ in moves {
-    for depth in 1..from.size { left.add(copy from[..depth]) }
-  }
-
+  left = addresses.folders_above(moves.keys())
   var after = Tree { home: before.home }
   for address, kind in before.entries {
     if not left.has(address) { after.add(address_after(moves, address), kind) }

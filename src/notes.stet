@@ -10,9 +10,9 @@ import ./spans
 import ./targets { Target }
 import ./tree { Tree }
 
-pub fn on_page(page: Page, places: Moves, search: Search) -> List<Text> {
+pub fn on_page(page: Page, in_outline: Set<Address>, search: Search) -> List<Text> {
   var notes = List<Text>()
-  if not places.has(page.address) {
+  if not in_outline.has(page.address) {
     notes.push("{text(page.address)} isn't in the outline, and stays")
   }
 

@@ -72,7 +72,7 @@ pub fn make(docs: Docs, outline_text: Str) -> Plan {
   earlier = redirects.read(docs.redirect_list, docs.tree)
   parsed = outline.parse(outline_text)
   listed = moves.find_pages(parsed.pages, docs.tree, earlier)
-  lines = carry.Lines(parsed.folders, docs.tree)
+  lines = carry.Lines(parsed.folders, docs.tree, earlier)
   before = Site(docs.tree, earlier)
   var all_pages = List<Page>()
   for address, text in docs.pages { all_pages.push(pages.read(address, text, before)) }
@@ -81,6 +81,7 @@ pub fn make(docs: Docs, outline_text: Str) -> Plan {
   carried = lines.files(docs.tree, Set.of(listed.map(entry => copy entry.from) + users.keys()))
   places = moves.places_in_outline(listed + carried)
   file_moves = moves.of_files(places, docs.tree)
+  lines.check_second_run(carried, parsed.pages, docs.tree)
   page_moves = moves.pages_among(file_moves, docs.tree)
   redirects.check_inner_lists(docs.inner_lists, file_moves, before)
   moved = moves.combined(file_moves, pictures.place(users, file_moves, docs.tree))
@@ -105,7 +106,8 @@ pub fn make(docs: Docs, outline_text: Str) -> Plan {
   if list != docs.redirect_list { rewrites[[redirects.file_name]] = list.into_bytes() }
 
   search = Search { moved, before, after }
-  all_notes = all_pages.flat_map(page => notes.on_page(page, places, search))
+  in_outline = Set.of(places.keys() + lines.pages_carried_earlier(earlier))
+  all_notes = all_pages.flat_map(page => notes.on_page(page, in_outline, search))
     + notes.on_other_files(docs, search, outline_text)
     + notes.on_reused_addresses(page_moves, earlier)
     + notes.on_hidden_pages(docs.redirect_list, later, page_moves, after.tree)
