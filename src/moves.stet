@@ -1,6 +1,7 @@
 // Decides where the outline's files go.
 import ./addresses { Address }
 import ./outline { Entry }
+import ./pictures { Users }
 import ./problems { refusal, refuse_if_any }
 import ./redirects { Redirects }
 import ./tree { Tree, loose_key }
@@ -54,7 +55,8 @@ pub fn places_in_outline(entries: [Entry]) -> Moves {
 }
 
 // Refuses if a file would land on something else, even one whose name differs only by its case.
-pub fn of_files(places: Moves, before: Tree) -> Moves {
+// A picture that's used doesn't count, as it will make way.
+pub fn of_files(places: Moves, before: Tree, used: Users) -> Moves {
   // Just the files that aren't in their places move, and they move to those places.
   claim if succeeds {
     every from, to in result { from != to and places.get(from) == to }
@@ -64,7 +66,14 @@ pub fn of_files(places: Moves, before: Tree) -> Moves {
     every from, to in places { from == to or result.has(from) }
   }
 
-  claim if succeeds { land_apart(result, before) }
+  claim if succeeds { are_distinct(result) }
+  claim if succeeds {
+    every _, to in result {
+      every other, _ in before.entries {
+        result.has(other) or used.has(other) or loose_key(other) != loose_key(to)
+      }
+    }
+  }
 
   var moves = copy places, problems = List<Text>()
   moves.retain((from, to) => from != to)
@@ -74,6 +83,7 @@ pub fn of_files(places: Moves, before: Tree) -> Moves {
     invariant every other, _ in before.entries {
       _rest.has(other)
         or moves.has(other)
+        or used.has(other)
         or files.has(loose_key(other))
         or folders.has(loose_key(other))
     }
@@ -83,7 +93,7 @@ pub fn of_files(places: Moves, before: Tree) -> Moves {
       folders.add(key)
     } else {
       blockers[key] = address
-      if not moves.has(address) { files[key] = address }
+      if not moves.has(address) and not used.has(address) { files[key] = address }
     }
   }
 
@@ -93,7 +103,10 @@ pub fn of_files(places: Moves, before: Tree) -> Moves {
 
   spec staying = files
   prove every other, _ in before.entries {
-    moves.has(other) or staying.has(loose_key(other)) or folders.has(loose_key(other))
+    moves.has(other)
+      or used.has(other)
+      or staying.has(loose_key(other))
+      or folders.has(loose_key(other))
   }
 
   for from, to in moves {

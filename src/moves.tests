@@ -6,6 +6,7 @@ fn outcome(outline_text: Str) -> List<Text> {
   moves = of_files(
     places_in_outline(find_pages(outline.parse(outline_text).pages, before, Map())),
     before,
+    Map(),
   ) catch Refusal(e) {
     return e.problems
   }
@@ -42,5 +43,5 @@ test "a new folder can't differ from a file only by its case, but one that's the
   expect outcome("license/\n  a.md")
     == ["a.md can't move to license/a.md: LICENSE isn't a plain folder"]
   places = Map.of_pairs([(addresses.parse("a.md"), addresses.parse("build/a.md"))])
-  expect of_files(places, tree_of(["a.md", "BUILD", "build/b.md"])) == places
+  expect of_files(places, tree_of(["a.md", "BUILD", "build/b.md"]), Map()) == places
 }

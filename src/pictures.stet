@@ -59,7 +59,7 @@ pub fn place(users: Users, moved: Moves, before: Tree) -> Moves {
   claim are_distinct(result)
 
   claim every _, to in result {
-    every _, page in moved { loose_key(page) != loose_key(to) }
+    every _, file in moved { loose_key(file) != loose_key(to) }
   }
 
   claim every _, to in result {
@@ -68,10 +68,18 @@ pub fn place(users: Users, moved: Moves, before: Tree) -> Moves {
     }
   }
 
-  var wanted = Moves()
+  // Even one that's in its folder already makes way for a file that moves to its address.
+  claim every picture, _ in users {
+    result.has(picture) or every _, to in moved { loose_key(to) != loose_key(picture) }
+  }
+
+  var wanted = Moves(), arrivals = Set<Text>()
+  for _, to in moved { arrivals.add(loose_key(to)) }
   for picture, its_users in users {
     folder = nearest_shared(folders_after(its_users, moved))
-    if folder != folder_of(picture) { wanted[picture] = folder + ["{name_of(picture)}"] }
+    if folder != folder_of(picture) or arrivals.has(loose_key(picture)) {
+      wanted[picture] = folder + ["{name_of(picture)}"]
+    }
   }
 
   with_free_names(wanted, keys_taken(wanted, moved, before))

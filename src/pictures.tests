@@ -1,5 +1,6 @@
 import ./helpers { docs_of }
 import ./plan
+import ./problems { Refusal }
 
 fn picture_moves(files: [(Str, Str)], outline: Str) -> List<Text> {
   var moved = plan.make(docs_of(files), outline).moves
@@ -48,4 +49,13 @@ test "a picture doesn't take the name of a folder, whether it's emptied or new" 
 
 test "a numbered name isn't too long for the disk" {
   expect numbered(["{"x".repeat(251)}.png"], 2) == ["{"x".repeat(249)}-2.png"]
+}
+
+test "a used picture makes way for a carried file, and an unused one doesn't" {
+  files = [("a/P.png", ""), ("g/p.png", ""), ("g/x.md", "![](p.png)")]
+  expect picture_moves(files, "g/\n  a/*") == ["a/P.png g/P.png", "g/p.png g/p-2.png"]
+  expect picture_moves(files, "g/\n  a/*\ng/x.md") == ["a/P.png g/P.png", "g/p.png p.png"]
+  expect picture_moves(files[..2], "g/\n  a/*") fails Refusal {
+    problems: ["a/P.png can't move to g/P.png: g/p.png would be there too"],
+  }
 }

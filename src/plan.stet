@@ -80,7 +80,7 @@ pub fn make(docs: Docs, outline_text: Str) -> Plan {
   users = pictures.find_users(all_pages, docs.tree)
   carried = lines.files(docs.tree, Set.of(listed.map(entry => copy entry.from) + users.keys()))
   places = moves.places_in_outline(listed + carried)
-  file_moves = moves.of_files(places, docs.tree)
+  file_moves = moves.of_files(places, docs.tree, users)
   lines.check_second_run(carried, parsed.pages, docs.tree)
   page_moves = moves.pages_among(file_moves, docs.tree)
   redirects.check_inner_lists(docs.inner_lists, file_moves, before)
