@@ -1,6 +1,6 @@
 // Works out what the outline's `folder/*` lines carry, and where to.
 import ./addresses { Address, folder_of, is_within, name_of, text }
-import ./moves
+import ./moves { Moves }
 import ./outline { Entry }
 import ./problems { refuse_if_any }
 import ./redirects { Redirects }
@@ -59,6 +59,23 @@ pub fn Lines.files(self, before: Tree, placed: Set<Address>) -> List<Entry> {
 
   refuse_if_any(problems)
   entries
+}
+
+// Returns the new address of each folder that links follow. Its line carries a file out of it, and
+// it holds none afterward.
+pub fn Lines.folder_moves(self, carried: [Entry], after: Tree) -> Moves {
+  var folders = Moves()
+  if carried.is_empty() { return folders }
+  occupied = addresses.folders_above(after.entries.keys().filter(file => not after.is_folder(file)))
+  for Entry { from, .. } in carried {
+    line = @deciding(from) else panic("a carried file has a line")
+    for depth in line.from.size..from.size {
+      folder = copy from[..depth]
+      if not occupied.has(folder) { folders[folder] = line.to + folder[line.from.size..] }
+    }
+  }
+
+  folders
 }
 
 // Returns the pages that are in a line's destination, and have an old address in its folder.

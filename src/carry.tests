@@ -104,3 +104,33 @@ test "a carried page may take a listed page's address, unless a second run would
   expect outcome(paths, "b/\n  a/*\nc/\n  b/x.md\nc/*")
     == ["a/x.md can't move to b/x.md: in a second run, outline line 5 would carry c/x.md on"]
 }
+
+// Returns the new text of a page at the top, which stays.
+fn relinked(page: Str, files: [(Str, Str)], outline_text: Str) -> Text {
+  planned = plan.make(docs_of([("z.md", page)] + files), outline_text)
+  planned.rewrites.get(["z.md"])?.utf8_lossy() else page
+}
+
+test "a link follows a carried folder in its own style, if that reaches it" {
+  page = "[](a) [](./a/b/#x) [](/a/) [](/docs/a/)"
+  files = [("a/b/m.pdf", ""), ("g.md", ""), ("h/index.md", "")]
+  expect relinked(page, files, "h/\n  a/*") == "[](h) [](./h/b/#x) [](/h/) [](/docs/h/)"
+  expect relinked(page, files, "g/\n  a/*") == "[](g/) [](./g/b/#x) [](g/) [](g/)"
+  expect relinked(page, files, "a/*") == "[](./) [](./b/#x) [](/) [](/docs/)"
+}
+
+test "a link keeps a folder that its own line carries nothing out of, or that has a file left" {
+  files = [("a/b/m.pdf", ""), ("a/c/p.png", ""), ("a/x.md", "![](c/p.png)")]
+  page = "[](a/) [](a/b/) [](a/c/)"
+  expect relinked(page, files, "g/\n  a/*") == "[](g/) [](g/b/) [](a/c/)"
+  expect relinked(page, files, "g/\n  a/*\n  a/x.md\nh/\n  a/b/*") == "[](a/) [](h/) [](a/c/)"
+  expect relinked(page, files, "g/\n  a/*\na/\n  a/x.md") == "[](a/) [](g/b/) [](a/c/)"
+}
+
+test "an empty folder stays, and doesn't hold a link back" {
+  var before = docs_of([("a/m.pdf", ""), ("z.md", "[](a/) [](a/b/)")])
+  before.tree.add(["a", "b"], :folder)
+  planned = plan.make(before, "g/\n  a/*\nz.md")
+  expect planned.rewrites.get(["z.md"])?.utf8_lossy() == "[](g/) [](a/b/)"
+  expect planned.emptied_folders.is_empty() and planned.notes.is_empty()
+}

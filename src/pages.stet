@@ -49,7 +49,8 @@ fn place_after(moved: Moves, place: Route) -> Route {
   if place.ups > 0 { place } else { Route { names: moves.address_after(moved, place.names) } }
 }
 
-// Returns the page's new text. A link that still works is left as it's written.
+// Returns the page's new text. A link that still works is left as it's written. `moved` also has
+// the folders that links follow.
 pub fn Page.repaired(self, moved: Moves, after: Site) -> List<u8> {
   claim if succeeds { @is_repaired_by(result, moved, after) }
 

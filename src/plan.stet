@@ -88,7 +88,8 @@ pub fn make(docs: Docs, outline_text: Str) -> Plan {
   symlinks.check_none_break(docs.symlinks, moved, docs.tree)
 
   var tree_after = moves.tree_after(moved, docs.tree)
-  kept_folders = linked_folders_left_empty(all_pages, docs.tree, tree_after)
+  followed = moves.combined(moved, lines.folder_moves(carried, tree_after))
+  kept_folders = linked_folders_left_empty(all_pages, followed, docs.tree, tree_after)
   for folder, _ in kept_folders { tree_after.add(folder, :folder) }
   moves.check_new_folders(docs.tree, tree_after)
   redirects.check_name_is_free(tree_after)
@@ -99,7 +100,7 @@ pub fn make(docs: Docs, outline_text: Str) -> Plan {
 
   var rewrites = Map<Address, List<u8>>()
   for page in all_pages {
-    text = page.repaired(moved, after)
+    text = page.repaired(followed, after)
     if text != page.text { rewrites[page.address] = text }
   }
 
@@ -122,17 +123,20 @@ fn is_gone_folder(address: Address, before: Tree, after: Tree) -> Bool {
   before.entries.get(address) is some(:folder) and not after.entries.has(address)
 }
 
-// A link to a folder with no index page has nothing to follow, so that folder has to stay. Returns
-// each such folder, with a page that links to it.
+// A link to a folder with no index page has nothing to follow unless the folder is carried, so any
+// other has to stay. Returns each such folder, with a page that links to it.
 fn linked_folders_left_empty(
   all_pages: [Page],
+  followed: Moves,
   before: Tree,
   after: Tree,
 ) -> Map<Address, Address> {
   var folders = Map<Address, Address>()
   for page in all_pages {
     for place in page.places_reached() {
-      if is_gone_folder(place, before, after) { folders[place] = page.address }
+      if is_gone_folder(place, before, after) and not followed.has(place) {
+        folders[place] = page.address
+      }
     }
   }
 
