@@ -56,6 +56,15 @@ test "a carried file never lands on something else" {
     == ["a/v1 can't move to a/v1/v1: a/v1 isn't a plain folder"]
 }
 
+test "a clash with a folder's case or with the list names the file by its present path" {
+  expect outcome(["a/B/m.pdf", "c/b/x.md", "g/b/y.md"], "g/\n  c/*\n  a/*")
+    == ["a/B/m.pdf can't move to g/B/m.pdf: the folders g/B and g/b would differ only by case"]
+  expect outcome(["a/Redirects.txt"], "a/*") == [
+    "a/Redirects.txt can't move to Redirects.txt: Redirects.txt is in the way of the list of redirects",
+  ]
+  expect outcome(["a/m.pdf"], "A/\n  a/*") == ["a/m.pdf A/m.pdf"]
+}
+
 test "a symbolic link or a list of redirects is never carried, but may stay" {
   var before = docs_of([("a/b/redirects.txt", "")])
   before.tree.add(["a", "latest"], :opaque)

@@ -1,8 +1,8 @@
 // Decides where the outline's files go.
-import ./addresses { Address }
+import ./addresses { Address, is_within }
 import ./outline { Entry }
 import ./pictures { Users }
-import ./problems { refusal, refuse_if_any }
+import ./problems { Refusal, refusal, refuse_if_any }
 import ./redirects { Redirects }
 import ./tree { Tree, loose_key }
 
@@ -140,6 +140,17 @@ pub fn cannot_move(from: Address, to: Address, reason: Str) -> Text {
   "{addresses.text(from)} can't move to {addresses.text(to)}: {reason}"
 }
 
+// A carried file has no line of its own to look at, so one that's bound for these places is named.
+pub fn clash_at(places: [Address], reason: Str, carried: [Entry]) -> Refusal {
+  for Entry { from, to, .. } in carried {
+    if from != to and places.any(place => is_within(to, place)) {
+      return refusal(cannot_move(from, to, reason))
+    }
+  }
+
+  refusal(reason)
+}
+
 // Finds a file or a link that's where one of this address's folders has to be. `blockers` has them
 // all, by their loose keys.
 fn blocker_above(address: Address, blockers: Map<Text, Address>, before: Tree) -> Address? {
@@ -183,15 +194,16 @@ pub fn tree_after(moves: Moves, before: Tree) -> Tree {
 
 // A disk that ignores case would put the files for a new Guide/ in guide/, where their links and
 // redirects don't lead once they're published.
-pub fn check_new_folders(before: Tree, after: Tree) {
+pub fn check_new_folders(before: Tree, after: Tree, carried: [Entry]) {
   var folders = Map<Text, Address>()
   for address, kind in after.entries {
     if kind is not :folder { continue }
     other = folders.get_or_insert(loose_key(address), address)
-    if other != address and not (before.entries.has(other) and before.entries.has(address)) {
-      fail refusal(
-        "the folders {addresses.text(other)} and {addresses.text(address)} would differ only by case"
-      )
+    if other == address { continue }
+    new_ones = [other, address].filter(folder => not before.entries.has(folder))
+    if not new_ones.is_empty() {
+      names = "{addresses.text(other)} and {addresses.text(address)}"
+      fail clash_at(new_ones, "the folders {names} would differ only by case", carried)
     }
   }
 }

@@ -91,8 +91,8 @@ pub fn make(docs: Docs, outline_text: Str) -> Plan {
   followed = moves.combined(moved, lines.folder_moves(carried, tree_after))
   kept_folders = linked_folders_left_empty(all_pages, followed, docs.tree, tree_after)
   for folder, _ in kept_folders { tree_after.add(folder, :folder) }
-  moves.check_new_folders(docs.tree, tree_after)
-  redirects.check_name_is_free(tree_after)
+  moves.check_new_folders(docs.tree, tree_after, carried)
+  redirects.check_name_is_free(tree_after, carried)
   later = redirects.updated(earlier, page_moves, tree_after.pages())
   list = redirects.write(docs.redirect_list, later)
   if not list.is_empty() { tree_after.add([redirects.file_name], :other_file) }  // It may be new.

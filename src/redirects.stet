@@ -3,7 +3,8 @@
 //     /setup/install.md /guide/install.md
 import ./addresses { Address, Route }
 import ./moves { Moves, address_after }
-import ./problems { refusal, refuse_if_any }
+import ./outline { Entry }
+import ./problems { refuse_if_any }
 import ./site { Site }
 import ./targets
 import ./tree { Tree }
@@ -109,11 +110,12 @@ pub fn updated(earlier: Redirects, page_moves: Moves, live: Set<Address>) -> Red
 }
 
 // Refuses if something else has the list's name, on any disk.
-pub fn check_name_is_free(after: Tree) {
+pub fn check_name_is_free(after: Tree, carried: [Entry]) {
   for address, kind in after.entries {
     is_list = address == [file_name] and kind is :other_file
     if not is_list and tree.loose_key(address) == file_name {
-      fail refusal("{addresses.text(address)} is in the way of the list of redirects")
+      reason = "{addresses.text(address)} is in the way of the list of redirects"
+      fail moves.clash_at([address], reason, carried)
     }
   }
 }
