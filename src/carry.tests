@@ -85,6 +85,18 @@ test "a file isn't carried away from a symbolic link or an inner list" {
     == ["v/a/m.pdf can't move, as a redirect in v/redirects.txt leads to it"]
 }
 
+test "a file doesn't take an inner list's redirect from a page" {
+  name = each("x", "x.html")
+  var before = docs_of([("a/{name}", ""), ("v/x.md", "")])
+  before.inner_lists[["v"]] = redirects.destinations_in("/old /x.md\n/older /gone/{name}", ["v"])
+  expect outcome_for(before, "v/\n  a/*") == ["a/{name} v/{name}"]
+  expect outcome_for(before, "v/gone/\n  a/*") == ["a/{name} v/gone/{name}"]
+  before.inner_lists[["v"]] = redirects.destinations_in("/old /{name}", ["v"])
+  expect outcome_for(before, "v/\n  a/*") == [
+    "a/{name} can't move to v/{name}: a redirect in v/redirects.txt leads to v/x.md by that name",
+  ]
+}
+
 test "a folder that's gone may be listed just if an old address is inside it" {
   before = docs_of([("g/x.md", ""), ("redirects.txt", "/a/b/x.md /g/x.md\n/c/ /g/x.md")])
   expect outcome_for(before, "a/*\na/b/*").is_empty()

@@ -84,6 +84,7 @@ pub fn make(docs: Docs, outline_text: Str) -> Plan {
   lines.check_second_run(carried, parsed.pages, docs.tree)
   page_moves = moves.pages_among(file_moves, docs.tree)
   redirects.check_inner_lists(docs.inner_lists, file_moves, before)
+  redirects.check_short_names(docs.inner_lists, carried, before)
   moved = moves.combined(file_moves, pictures.place(users, file_moves, docs.tree))
   symlinks.check_none_break(docs.symlinks, moved, docs.tree)
 

@@ -164,6 +164,25 @@ pub fn check_inner_lists(lists: InnerLists, moved: Moves, before: Site) {
   refuse_if_any(problems.keys())
 }
 
+// Nor may a file take a short name, such as `/a.html`, by which one of them leads to a page.
+pub fn check_short_names(lists: InnerLists, carried: [Entry], before: Site) {
+  arrivals = Map.of(carried, entry => (entry.to, entry.from))
+  var problems = Set<Text>()
+  for folder, destinations in lists {
+    for to in destinations {
+      file = arrivals.get(to) else continue
+      reach = before.look_up(Route { names: to }) else continue
+      if not before.tree.is_page(file) and before.tree.is_page(reach.place.names) {
+        list = "{addresses.text(folder)}/{file_name}"
+        reason = "a redirect in {list} leads to {addresses.text(reach.place.names)} by that name"
+        problems.add(moves.cannot_move(file, to, reason))
+      }
+    }
+  }
+
+  refuse_if_any(problems.keys())
+}
+
 // Returns the list with these redirects. Its comments and its order are kept.
 pub fn write(list: Str, redirects: Redirects) -> Text {
   line_break = if list.contains("\r\n") { "\r\n" } else { "\n" }
