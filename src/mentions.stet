@@ -1,7 +1,7 @@
 // Notes the paths that a move makes stale but that aren't link targets, and so mustn't be changed.
 // They may be in front matter, a code sample, a template, a drawing, a site's settings or a page in
 // another format.
-import ./addresses { Address, Route, name_of }
+import ./addresses { Address, Route, folder_of, name_of }
 import ./moves { Moves, address_after }
 import ./site { Site }
 import ./spans { Span }
@@ -51,7 +51,12 @@ fn without_ending(word: [u8]) -> [u8] {
 fn Search.goes_stale(self, path: Str, file: Address) -> Bool {
   is_bare = not path.has('/')
   kind = tree.kind_of_file(path)
-  if is_bare and kind is :other_file and not path.ends_with(".html") { return false }
+
+  // Most bare words with a dot aren't paths, so one of no known kind has to name a file that moves.
+  if is_bare and kind is :other_file and not path.ends_with(".html") {
+    if not @moved.has(folder_of(file) + ["{path}"]) { return false }
+  }
+
   target = targets.read(path, :markdown) else return false
   at_top: Address = [name_of(file)]
   named = @file_named(file, target)

@@ -70,3 +70,18 @@ test "however a file is named with its extension, there's a note just if it move
   expect plan.make(before, "new/\n  old/a b.md").notes.count(found => found.ends_with(note)) == 1
   expect not plan.make(before, "").notes.any(found => found.ends_with(note))
 }
+
+test "a carried file of any kind is noted where its path goes stale, even by a bare name" {
+  before = docs_of([
+    ("old/a.md", "`sh run.sh`"),
+    ("old/b.md", "`sh run.sh`, e.g. not other.sh"),
+    ("old/run.sh", ""),
+    ("old/site.yml", "- a.md\n- b.md\n- /old/run.sh"),
+  ])
+
+  expect plan.make(before, "old/b.md\nnew/\n  old/*").notes == [
+    "old/b.md:1: run.sh will be out of date, but isn't a link",
+    "old/site.yml:2: b.md will be out of date, but isn't a link",
+    "old/site.yml:3: /old/run.sh will be out of date, but isn't a link",
+  ]
+}
