@@ -80,7 +80,7 @@ fn changes_shown(output: Str) -> List<Text> {
 
 test "a preview changes nothing, and shows just what applying then does" (seed: u64)
     with scenarios {
-  made_up = sprawl.new(seed)
+  made_up = sprawl.new(seed, carries: each(false, true))
   scenarios.run(main.main, autostart: false, () => {
     made_up.write()
     before = sprawl.snapshot()

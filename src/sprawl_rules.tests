@@ -34,12 +34,13 @@ fn check_links(before: Sprawl, after: Snapshot, paths: Map<Text, Text>) {
         continue
       }
 
+      folder = before.folder_after(place)
       if old_site.folders.has(place) {
         // It had no index page, but may have one now.
-        expect browser.places_named(page, link).has(place) and after.folders.has(place)
+        expect browser.places_named(page, link).has(folder) and after.folders.has(folder)
       }
 
-      wanted = paths.get(place) else new_site.index_of(place) else place
+      wanted = paths.get(place) else new_site.index_of(folder) else folder
       expect new_site.reached(page, link) == wanted and forgiving.reached(page, link) == wanted
       expect link == old_link
         or new_site.reached(page, old_link) != wanted
@@ -146,13 +147,13 @@ fn check_notes_on_links(before: Sprawl, after: Snapshot, output: Str) {
   }
 }
 
-// An outline is refused just if it has a clash, and otherwise the rules hold.
+// An outline is refused just if it has a clash or would carry a file on. Otherwise the rules hold.
 fn apply_and_check(before: Sprawl) {
   before.write()
   untouched = sprawl.snapshot()
   run = run_command("docs outline --apply")
   after = sprawl.snapshot()
-  if before.has_clash() {
+  if before.is_refused() {
     expect run.exit_code == 1 and after == untouched
     return
   }
@@ -163,12 +164,13 @@ fn apply_and_check(before: Sprawl) {
 }
 
 test "the rules hold for every form of link" (seed: u64) with scenarios {
-  scenarios.run(main.main, autostart: false, () => apply_and_check(sprawl.new(seed)))
+  before = sprawl.new(seed, carries: each(false, true))
+  scenarios.run(main.main, autostart: false, () => apply_and_check(before))
 }
 
 // The results are still read strictly, since they may be published from a disk that minds case.
 test "the rules hold on a disk that ignores case" (seed: u64) with scenarios {
-  before = sprawl.new(seed)
+  before = sprawl.new(seed, carries: each(false, true))
   names = before.folders() + before.files.map(file => copy file.path)
   if Set.of(names.map(name => name.lower_ascii())).size < names.size { return }
   scenarios.run(main.main, autostart: false, () => {
@@ -179,8 +181,8 @@ test "the rules hold on a disk that ignores case" (seed: u64) with scenarios {
 
 test "the rules hold if a disk error stops the move, and it's run again" (seed: u64, step: u8)
     with scenarios {
-  before = sprawl.new(seed)
-  if before.has_clash() { return }
+  before = sprawl.new(seed, carries: each(false, true))
+  if before.is_refused() { return }
   scenarios.run(main.main, autostart: false, () => {
     before.write()
     main_host().edit_disk(disk => {
@@ -191,6 +193,36 @@ test "the rules hold if a disk error stops the move, and it's run again" (seed: 
     main_host().edit_disk(disk => { disk.failing_changes = [] })
     if run.exit_code != 0 { expect run_command("docs outline --apply").exit_code == 0 }
     check_rules(before, sprawl.snapshot())
+  })
+}
+
+// Says whether the moves lead from this path back to it.
+fn trades_places(path: Str, paths: Map<Text, Text>) -> Bool {
+  var at = paths[path]
+  for _ in 0..paths.size {
+    if at == path { return true }
+    at = paths.get(at) else return false
+  }
+
+  false
+}
+
+test "a second run moves no file that the first one carried" (seed: u64) with scenarios {
+  before = sprawl.new(seed, carries: true)
+  scenarios.run(main.main, autostart: false, () => {
+    before.write()
+    run = run_command("docs outline --apply")
+    if run.exit_code != 0 { return }
+    first = before.new_paths(sprawl.snapshot())
+    _ = run_command("docs outline --apply")
+    second = before.new_paths(sprawl.snapshot())
+    for File { path, is_carried, .. } in before.files {
+      if not is_carried or first[path] == path or trades_places(path, first) { continue }
+
+      // A broken link may have come to reach a picture, which is then placed by its user.
+      is_used = path.ends_with(".png") and run.stdout.contains("but will reach {first[path]}\n")
+      expect second[path] == first[path] or is_used
+    }
   })
 }
 
