@@ -1,5 +1,6 @@
 #!/usr/bin/env python3
-"""Rearranges a large tree with the built program, and follows every link and redirect afterward."""
+"""Rearranges a large tree with the built program, page by page and then by folders, and follows
+every link and redirect after each."""
 import os
 import posixpath
 import random
@@ -41,18 +42,39 @@ for n, path in enumerate(files):
 Path("outline").write_text("".join(f"{posixpath.dirname(b)}/\n  {a}\n" for a, b in zip(old, new)))
 run("docs", "outline", "--apply")
 
-texts = {str(file.relative_to("docs")): file.read_text() for file in Path("docs").rglob("*.*")}
-assert len(texts) == len(files) + 1
-users = {}
-for n, path in enumerate(new):
-    assert texts[path].endswith(CODE)
-    text = texts[path].removesuffix(CODE)
-    assert LINK.sub(r"\2", text) == LINK.sub(r"\2", body(n))
-    for to, (target, _) in zip(links[n], LINK.findall(text), strict=True):
-        reached = posixpath.normpath(posixpath.join(posixpath.dirname(path), target))
-        assert texts[reached].startswith(f"{to}\n"), (path, target)
-        if to >= PAGES:
-            users.setdefault(reached, []).append(posixpath.dirname(path))
-for picture, folders in users.items():
-    assert posixpath.dirname(picture) == posixpath.commonpath(folders)
-assert texts["redirects.txt"] == "".join(f"/{a} /{b}\n" for a, b in zip(old, new))
+
+def check(places, others, redirects):
+    on_disk = Path("docs").rglob("*.*")
+    texts = {str(file.relative_to("docs")): file.read_text() for file in on_disk}
+    assert len(texts) == len(files) + len(others) + 1
+    assert all(texts[path] == text for path, text in others.items())
+    users = {}
+    for n, path in enumerate(places):
+        assert texts[path].endswith(CODE)
+        text = texts[path].removesuffix(CODE)
+        assert LINK.sub(r"\2", text) == LINK.sub(r"\2", body(n))
+        for to, (target, _) in zip(links[n], LINK.findall(text), strict=True):
+            reached = posixpath.normpath(posixpath.join(posixpath.dirname(path), target))
+            assert texts[reached].startswith(f"{to}\n"), (path, target)
+            if to >= PAGES:
+                users.setdefault(reached, []).append(posixpath.dirname(path))
+    for picture, folders in users.items():
+        assert posixpath.dirname(picture) == posixpath.commonpath(folders)
+    assert texts["redirects.txt"] == "".join(f"/{a} /{b}\n" for a, b in redirects)
+
+
+check(new, {}, zip(old, new))
+
+
+def carried(path):
+    return path.replace("part", "book/volume")
+
+
+samples = {f"part{n % 7}/samples/{n % 100}/{n}.sh": f"echo {n}\n" for n in range(PAGES)}
+for path, text in samples.items():
+    write(path, text)
+Path("outline").write_text("".join(f"book/volume{n}/\n  part{n}/*\n" for n in range(7)))
+run("docs", "outline", "--apply")
+last = [carried(path) for path in new]
+redirects = [*zip(old, last), *sorted(zip(new, last), key=lambda move: move[0].split("/"))]
+check(last, {carried(path): text for path, text in samples.items()}, redirects)

@@ -38,6 +38,25 @@ expect_text docs/redirects.txt '/install.md /guide/install.md'
 test "$(ls -A docs | tr '\n' ' ')" = 'guide logo.txt redirects.txt '
 test "$(stat -c %a docs/guide/install.md)" = 640
 
+mkdir docs/guide/samples docs/guide/empty
+printf 'cat ../install.md\377' > sample
+cp sample docs/guide/samples/run.sh
+chmod 750 docs/guide/samples/run.sh
+printf 'start/\n  guide/*\n' > outline
+for make in mkfifo mkdir 'ln -s missing'; do
+  name=guide/odd
+  if [ "$make" = mkdir ]; then name=guide/.git; fi
+  $make "docs/$name"
+  expect_exit 1 "$PROGRAM" docs outline --apply
+  expect_text err "$name can't be carried"
+  rm -d "docs/$name"
+done
+
+expect_exit 0 "$PROGRAM" docs outline --apply
+cmp sample docs/start/samples/run.sh
+test "$(stat -c %a docs/start/samples/run.sh)" = 750
+test "$(ls -A docs/guide)" = empty
+
 expect_exit 2 "$PROGRAM" missing outline
 expect_text err 'no such file or folder'
 
