@@ -2,6 +2,7 @@
 import ./addresses { Address, folder_of, is_within, name_of, text }
 import ./moves { Moves }
 import ./outline { Entry }
+import ./pictures { Users }
 import ./problems { refuse_if_any }
 import ./redirects { Redirects }
 import ./tree { Tree }
@@ -42,13 +43,18 @@ fn destination(line: Entry, file: Address) -> Address {
   if is_there { file } else { line.to + file[line.from.size..] }
 }
 
-// Returns an entry for each file that a line decides for, even if it stays. `placed` has the files
-// that are left out: the pages with lines of their own, and the pictures that are used.
-pub fn Lines.files(self, before: Tree, placed: Set<Address>) -> List<Entry> {
+// Returns an entry for each file that a line decides for, even if it stays. That leaves out the
+// pages with lines of their own, and the pictures that are used.
+pub fn Lines.files(self, before: Tree, listed: [Entry], used: Users) -> List<Entry> {
+  claim if succeeds {
+    every entry in result { not used.has(entry.from) }
+  }
+
+  own_lines = Set.of(listed.map(entry => copy entry.from))
   var entries = List<Entry>(), problems = List<Text>()
   for file, kind in before.entries {
     line = @deciding(file) else continue
-    if kind is :folder or placed.has(file) { continue }
+    if kind is :folder or own_lines.has(file) or used.has(file) { continue }
     to = destination(line, file)
     if to != file and (kind is :opaque or name_of(file) == redirects.file_name) {
       problems.push("outline line {line.line}: {text(file)} can't be carried: move it yourself")

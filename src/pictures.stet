@@ -73,8 +73,8 @@ pub fn place(users: Users, moved: Moves, before: Tree) -> Moves {
     result.has(picture) or every _, to in moved { loose_key(to) != loose_key(picture) }
   }
 
-  var wanted = Moves(), arrivals = Set<Text>()
-  for _, to in moved { arrivals.add(loose_key(to)) }
+  arrivals = keys_arriving(moved)
+  var wanted = Moves()
   for picture, its_users in users {
     folder = nearest_shared(folders_after(its_users, moved))
     if folder != folder_of(picture) or arrivals.has(loose_key(picture)) {
@@ -82,7 +82,16 @@ pub fn place(users: Users, moved: Moves, before: Tree) -> Moves {
     }
   }
 
+  prove every picture, _ in users { wanted.has(picture) or not arrivals.has(loose_key(picture)) }
   with_free_names(wanted, keys_taken(wanted, moved, before))
+}
+
+fn keys_arriving(moved: Moves) -> Set<Text> {
+  claim every _, to in moved { result.has(loose_key(to)) }
+
+  var keys = Set<Text>()
+  for _, to in moved { keys.add(loose_key(to)) }
+  keys
 }
 
 // Even a folder that the moves empty keeps its name taken, since a page may link to it.

@@ -78,14 +78,21 @@ pub fn make(docs: Docs, outline_text: Str) -> Plan {
   for address, text in docs.pages { all_pages.push(pages.read(address, text, before)) }
 
   users = pictures.find_users(all_pages, docs.tree)
-  carried = lines.files(docs.tree, Set.of(listed.map(entry => copy entry.from) + users.keys()))
+  carried = lines.files(docs.tree, listed, users)
+  prove every entry in listed + carried { not users.has(entry.from) }
   places = moves.places_in_outline(listed + carried)
+  prove every file, _ in places { not users.has(file) }
   file_moves = moves.of_files(places, docs.tree, users)
+  prove every file, _ in file_moves { not users.has(file) }
   lines.check_second_run(carried, parsed.pages, docs.tree)
   page_moves = moves.pages_among(file_moves, docs.tree)
   redirects.check_inner_lists(docs.inner_lists, file_moves, before)
   redirects.check_short_names(docs.inner_lists, carried, before)
   moved = moves.combined(file_moves, pictures.place(users, file_moves, docs.tree))
+  prove every file, to in file_moves { moved.get(file) == to }
+  prove every file, _ in moved { file_moves.has(file) or not docs.tree.is_page(file) }
+  prove redirects.strands_none(docs.inner_lists, moved, docs.tree)
+  prove moves.land_apart(moved, docs.tree)
   symlinks.check_none_break(docs.symlinks, moved, docs.tree)
 
   var tree_after = moves.tree_after(moved, docs.tree)
