@@ -47,7 +47,9 @@ fn destination(line: Entry, file: Address) -> Address {
 // pages with lines of their own, and the pictures that are used.
 pub fn Lines.files(self, before: Tree, listed: [Entry], used: Users) -> List<Entry> {
   claim if succeeds {
-    every entry in result { not used.has(entry.from) }
+    every entry in result {
+      not used.has(entry.from) and (entry.to == entry.from or before.is_file(entry.from))
+    }
   }
 
   own_lines = Set.of(listed.map(entry => copy entry.from))

@@ -51,8 +51,8 @@ pub fn find_pages(entries: [Entry], before: Tree, earlier: Redirects) -> List<En
 
 // Returns where each of these files belongs, even if it's there already, in the outline's order.
 pub fn places_in_outline(entries: [Entry]) -> Moves {
-  claim every file, _ in result {
-    any entry in entries { entry.from == file }
+  claim every file, to in result {
+    any entry in entries { entry.from == file and entry.to == to }
   }
 
   Map.of(entries.sorted_by(entry => entry.line), entry => (entry.from, entry.to))

@@ -66,6 +66,11 @@ pub fn make(docs: Docs, outline_text: Str) -> Plan {
     redirects.strands_none(docs.inner_lists, result.moves, docs.tree)
   }
 
+  // A symbolic link, a special file or a skipped folder never moves.
+  claim if succeeds {
+    every file, _ in result.moves { docs.tree.is_file(file) }
+  }
+
   // Nothing that moves gets the same address as anything else.
   claim if succeeds { moves.land_apart(result.moves, docs.tree) }
 
@@ -80,6 +85,7 @@ pub fn make(docs: Docs, outline_text: Str) -> Plan {
   users = pictures.find_users(all_pages, docs.tree)
   carried = lines.files(docs.tree, listed, users)
   prove every entry in listed + carried { not users.has(entry.from) }
+  prove every entry in listed + carried { entry.to == entry.from or docs.tree.is_file(entry.from) }
   places = moves.places_in_outline(listed + carried)
   prove every file, _ in places { not users.has(file) }
   file_moves = moves.of_files(places, docs.tree, users)
@@ -92,6 +98,7 @@ pub fn make(docs: Docs, outline_text: Str) -> Plan {
   prove every file, to in file_moves { moved.get(file) == to }
   prove every file, _ in moved { file_moves.has(file) or not docs.tree.is_page(file) }
   prove redirects.strands_none(docs.inner_lists, moved, docs.tree)
+  prove every file, _ in moved { docs.tree.is_file(file) }
   prove moves.land_apart(moved, docs.tree)
   symlinks.check_none_break(docs.symlinks, moved, docs.tree)
 
