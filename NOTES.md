@@ -2,8 +2,8 @@
 
 ## Open questions about the spec
 - **Which pages does a `/*` line cover once it has been applied?** The ticket's second run has no
-  notes. So the line is taken to cover a page that's in its destination and has an old address in its
-  folder. Any other page in the destination is still noted as not in the outline.
+  notes. So the line is taken to cover a page that's in its destination and has an old address in
+  its folder. Any other page in the destination is still noted as not in the outline.
 - **Is a used picture numbered even if it's already in its place?** It's taken to be, so a carried
   file that takes its name isn't refused.
 - **Should a line stay good if it carried no page?** No redirect records that folder, so a second
@@ -11,6 +11,9 @@
 - **May a carried page take the address that another page's own line names?** It may, as that line
   would win in a second run. But it's refused if that run would then carry the other page on, unless
   the pages just trade places.
+- **Do the notes on published addresses and on redirects that hide a page cover other carried
+  files?** They're taken to keep their rules, which name only pages, and pictures for the first. So
+  a link that only works on a published site gets no such note when its PDF is carried.
 
 ## Rules that must always hold
 1. Every link that worked before reaches the same file and heading afterward, or the same folder,
@@ -22,7 +25,8 @@
 5. No file of any kind is lost or overwritten, even if the command is stopped halfway.
 6. A preview changes nothing, and shows just what applying would do.
 7. A broken link never comes to reach a file without a note that names the file.
-8. A second run of an outline carries no file that the first one carried, unless pages traded places.
+8. A second run of an outline carries no file that the first one carried, unless pages traded
+   places.
 
 ## Other rules
 - A page is a `.md` or `.markdown` file. It's read as CommonMark, with GitHub's tables and
@@ -32,11 +36,15 @@
 - In the outline, a comment fills a line, or follows a page, a folder or a `/*` and a blank. Any
   other `#` is part of a name.
 - `.git` and `node_modules` aren't read.
-- A picture is known by its extension. Any link to it is a use, and pictures are placed even if their
-  users don't move. An unused picture, or any other file, only moves if a `/*` line carries it. Only
-  pages get redirects. New ones come in the outline's order, and a line's in the order of its moves.
+- A picture is known by its extension. Any link to it is a use, and pictures are placed even if
+  their users don't move. An unused picture, or any other file, only moves if a `/*` line carries
+  it. Only pages get redirects. New ones come in the outline's order, and a line's in the order of
+  its moves.
 - A carried file is refused for any clash that a page would be, except with a used picture. It's
   also refused if it isn't a page, and would take an inner list's redirect away from one.
+- A carried picture that a broken link comes to reach is used from then on, so a second run places
+  it.
+- The folders that carried files need are made afresh, without the old ones' permissions.
 - A redirect from `/setup` or `/setup/` isn't inside `setup`, so it doesn't excuse a missing folder.
 - A page may take an address that another page leaves. That address then gets no redirect.
 - A picture whose name is taken in its new folder becomes `name-2.png`, and so on. A page whose
@@ -63,10 +71,12 @@
   `/docs/a.md` becomes relative if it would otherwise reach a `docs/a.md` inside DOCS, or a redirect
   from there.
 - A folder has just one index page: the first of `index.md`, `_index.md`, `README.md` and
-  `readme.md`. So links on a `README.md` beside an `index.md` can get the note on a published address.
+  `readme.md`. So links on a `README.md` beside an `index.md` can get the note on a published
+  address.
 - A folder that gains an index page is still the same folder. A link to it is kept, with no note.
   A link follows a carried folder even to a destination that has an index page.
-- A folder that the moves empty is removed, unless a link goes on naming it. The preview lists those.
+- A folder that the moves empty is removed, unless a link goes on naming it. The preview lists
+  those.
 - Outside a link, a bare name such as `run.sh` is only noted if that file is carried.
 - Symbolic links aren't followed or changed. A move is refused if one leads to the file, or to a
   folder above it. One with a page's name can be linked to as a page can.

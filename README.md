@@ -20,9 +20,9 @@ a move is unfinished. After 3 or a crash, run it with `--apply` again on the sam
 delete `DOCS/.docmove-work`, which holds your files until then.
 
 ## The outline
-A line that ends with `/` is a folder, and the lines indented below it are what goes in it. Any
-other line is a page, by its present path in DOCS. `->` gives it a new name, and `#` begins a
-comment.
+A line that ends with `/` is a folder, and the lines indented below it are what goes in it. One
+that ends with `/*` carries a whole folder. Any other line is a page, by its present path in DOCS.
+`->` gives it a new name, and `#` begins a comment.
 
     README.md
     getting-started/
@@ -36,6 +36,26 @@ are read, so to repair the links in a repository's own README, give the whole re
 
 Nothing outside DOCS is seen: not a page, a list of redirects, a symbolic link that leads back in,
 or an unfinished move in a folder above. So choose one DOCS, and keep to it for every run.
+
+## Moving a whole folder
+A folder's present path and `/*` carries every file in it, of any kind, and keeps its subfolders.
+This moves `setup/samples/run.sh` to `getting-started/samples/run.sh`:
+
+    getting-started/
+      setup/*
+
+A page's own line wins, and otherwise the deepest folder's. A picture that a page uses is still
+placed by its users. Empty folders stay, and so does what's already in a destination that's inside
+the folder, so `api/*` can go under `api/v1/`. There are no other patterns, and `setup/` with
+nothing under it only gets a note.
+
+Links to the carried files are repaired, but only pages are edited or get redirects. A link to a
+folder with no index page follows it, if its line carries a file out of it and no file is left.
+
+A line is refused if its folder is missing or listed twice, if a file would clash with another or be
+carried on by a second run, or if it would carry a symbolic link, a special file, `.git`,
+`node_modules` or a `redirects.txt`. Once it's applied, the line stays good as long as a redirect
+leads from inside its folder. So remove a line whose folder had no pages.
 
 ## Links
 It repairs inline links, pictures, `[label]: target` definitions, and HTML's `href`, `src`,
@@ -65,7 +85,8 @@ lines that begin with `#`.
     /setup/install.md /getting-started/install.md
 
 A `redirects.txt` in a folder inside DOCS is never edited. A move is refused if one of its
-redirects, read from that folder, leads to the page. Its other lines are ignored.
+redirects, read from that folder, leads to the page or the carried file. Its other lines are
+ignored.
 
 A redirect from `/start` is kept when a page moves to `start.md`, with a note that it may hide it.
 
@@ -74,10 +95,12 @@ Proved, for every input:
 - The route that's worked out from a folder to a file leads to that file. Reading and writing it as
   a link's text is only tested.
 - Replacing parts of a page keeps all the bytes between them.
-- In a plan, no page or picture gets the same address as another that moves, or as any file or
+- In a plan, no file of any kind gets the same address as another that moves, or as any file or
   folder that's there and doesn't move. Which names count as the same apart from case is only
   tested. So is keeping clear of new folders and of a new `redirects.txt`, and carrying out the
   plan.
+- A plan only moves what was read as a plain file. Telling those from symbolic links, special files,
+  `.git` and `node_modules` is only tested, and so is refusing a line that would carry one.
 - The plan puts each picture in the deepest folder that holds all its users' folders, even if it has
   to be numbered. Finding its users is only tested.
 - In the updated redirects, each reaches a live page in one hop, and each old address leads to the
@@ -100,10 +123,14 @@ Only tested:
 - Working out what a link reaches. Every form of link is compared with a plain model, including
   those that work through a redirect or in another case, and those that leave DOCS.
 - That an outline is refused for a clash of names only when there is one.
+- Which files a `/*` line carries and where to, and which links to folders follow. These are
+  compared with a plain model on generated outlines, which are also run twice to see that no file
+  moves on.
 - That the preview shows just the moves, changed lines and removed folders that applying makes, on
   generated documentation. Its notes on paths that aren't links are tried on a table of them.
 - That links and redirects get just the notes that they should, compared with the model of links.
-- That an inner list stops a move only when one of its redirects leads to the page.
+- That an inner list stops a page only when one of its redirects leads to it. What it means for
+  other carried files is tried on fixed cases.
 - That no symbolic link breaks, on generated chains of them that stay inside DOCS.
 - That no file is lost or overwritten, with a simulated crash, power cut or disk error at each step,
   and with two runs at once. These use fixed trees. Disk errors are also tried on generated ones.
