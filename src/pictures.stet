@@ -73,6 +73,24 @@ pub fn place(users: Users, moved: Moves, before: Tree) -> Moves {
     result.has(picture) or every _, to in moved { loose_key(to) != loose_key(picture) }
   }
 
+  wanted = wishes(users, moved)
+  with_free_names(wanted, keys_taken(wanted, moved, before))
+}
+
+// Returns the address that each picture that has to move would get, if its name were free.
+fn wishes(users: Users, moved: Moves) -> Moves {
+  claim every picture, _ in result { users.has(picture) }
+  claim every picture, its_users in users {
+    is_directly_in(
+      moves.address_after(result, picture),
+      nearest_shared(folders_after(its_users, moved)),
+    )
+  }
+
+  claim every picture, _ in users {
+    result.has(picture) or every _, to in moved { loose_key(to) != loose_key(picture) }
+  }
+
   arrivals = keys_arriving(moved)
   var wanted = Moves()
   for picture, its_users in users {
@@ -82,8 +100,7 @@ pub fn place(users: Users, moved: Moves, before: Tree) -> Moves {
     }
   }
 
-  prove every picture, _ in users { wanted.has(picture) or not arrivals.has(loose_key(picture)) }
-  with_free_names(wanted, keys_taken(wanted, moved, before))
+  wanted
 }
 
 fn keys_arriving(moved: Moves) -> Set<Text> {
