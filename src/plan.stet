@@ -84,6 +84,8 @@ pub fn make(docs: Docs, outline_text: Str) -> Plan {
 
   users = pictures.find_users(all_pages, docs.tree)
   carried = lines.files(docs.tree, listed, users)
+
+  // The outline's files and the used pictures are apart, so combining their moves loses neither's.
   prove every entry in listed + carried { not users.has(entry.from) }
   prove every entry in listed + carried { entry.to == entry.from or docs.tree.is_file(entry.from) }
   places = moves.places_in_outline(listed + carried)
