@@ -1,19 +1,13 @@
 # Notes
 
 ## Open questions about the spec
-- **Which pages does a `/*` line cover once it has been applied?** The ticket's second run has no
-  notes. So the line is taken to cover a page that's in its destination and has an old address in
-  its folder. Any other page in the destination is still noted as not in the outline.
-- **Is a used picture numbered even if it's already in its place?** It's taken to be, so a carried
-  file that takes its name isn't refused.
-- **Should a line stay good if it carried no page?** No redirect records that folder, so a second
-  run is refused, as the folder isn't there.
-- **May a carried page take the address that another page's own line names?** It may, as that line
-  would win in a second run. But it's refused if that run would then carry the other page on, unless
-  the pages just trade places.
-- **Do the notes on published addresses and on redirects that hide a page cover other carried
-  files?** They're taken to keep their rules, which name only pages, and pictures for the first. So
-  a link that only works on a published site gets no such note when its PDF is carried.
+- **What becomes of a link that works through a redirect to a heading?** The ticket doesn't say.
+  Such a link is rewritten to work without the redirect, so by rule 1 it's given that heading:
+  `faq.md` becomes `help.md#common-questions`. So does `faq.md#fees`, since a browser takes the
+  redirect's heading over the link's, as a chain does.
+- **Does an outline line that names a folded page mean the page that it was folded into?** It's
+  taken to, as the redirect counts as one to that page. So a leftover `faq.md` in the outline moves
+  all of `help.md` to that name, or is refused if `help.md` is listed too.
 
 ## Rules that must always hold
 1. Every link that worked before reaches the same file and heading afterward, or the same folder,
@@ -27,6 +21,7 @@
 7. A broken link never comes to reach a file without a note that names the file.
 8. A second run of an outline carries no file that the first one carried, unless pages traded
    places.
+9. A redirect to a page's heading keeps that heading, wherever the page moves.
 
 ## Other rules
 - A page is a `.md` or `.markdown` file. It's read as CommonMark, with GitHub's tables and
@@ -46,10 +41,16 @@
   it.
 - The folders that carried files need are made afresh, without the old ones' permissions.
 - A redirect from `/setup` or `/setup/` isn't inside `setup`, so it doesn't excuse a missing folder.
+  A `/*` line that carried no page leaves no redirect, so its second run is refused.
+- Once it's applied, a `/*` line covers a page that's in its destination and has an old address in
+  its folder. Any other page in the destination is noted as not in the outline.
+- A carried page may take the address that another page's own line names. It's refused if a second
+  run would then carry the other page on, unless the pages just trade places.
 - A page may take an address that another page leaves. That address then gets no redirect.
-- A picture whose name is taken in its new folder becomes `name-2.png`, and so on. A page whose
-  address is taken is refused, and so is a new folder with a file's name. Names that differ only by
-  case count as the same, and a folder's name is taken even if the moves empty it.
+- A picture whose name is taken in its new folder becomes `name-2.png`, and so on, even if it's
+  already in its place and a carried file takes the name. A page whose address is taken is refused,
+  and so is a new folder with a file's name. Names that differ only by case count as the same, and a
+  folder's name is taken even if the moves empty it.
 - A folder can change its case, as from `guide/` to `Guide/`, only if nothing stays in it. Making
   `Guide/` beside `guide/` is refused on any disk.
 - A link that still works is left as it's written, and so is one that was broken.
@@ -63,10 +64,12 @@
 - A link to a page that would come to be read as a folder names the page in full. One to a folder
   that would come to be read as a page becomes relative, and ends with `/`.
 - A link that only worked through a redirect, or on a disk that ignores case, is rewritten to work
-  without them.
+  without them. If the redirect has a heading, that replaces the link's own, with `%` escapes for
+  what could mean something in Markdown or HTML. Any query is kept.
 - A link that's broken or leaves DOCS is also read as on a site that serves `a.md` as `a/`, unless
   it's on its folder's index page. There `../b/` means `b.md` even beside a folder `b/`. If it then
-  reaches a page or a picture, and that or the link's own page moves, it gets a note.
+  reaches a page or a picture, and that or the link's own page moves, it gets a note. One that
+  reaches any other file, such as a carried PDF, gets none.
 - A link that begins with `/` starts at DOCS, or failing that at a folder above it. One such as
   `/docs/a.md` becomes relative if it would otherwise reach a `docs/a.md` inside DOCS, or a redirect
   from there.
@@ -82,11 +85,19 @@
   folder above it. One with a page's name can be linked to as a page can.
 - A redirect that leads to no page, loops or contradicts another is refused, for the writer to
   correct. One from an address that has a page is dropped.
+- A redirect's second address may end with `#` and a heading, which is kept exactly as written and
+  isn't checked against the page. An empty heading, one on the old address and a `?` before any
+  heading are refused. A `#` that's written `%23`, or is inside a reference such as `&#233;`, is
+  part of a name.
+- When a chain is shortened, each line gets the last heading on its way to the page, counting its
+  own. Two lines from one old address contradict each other unless their headings are the same, or
+  neither has one. The redirect that's added for a page that moves has none.
 - The list at the top has to name a page in full. In an inner list, `/g/a`, `/g/a.html` and an index
-  page's `/g/` count too, and stop that page from moving.
+  page's `/g/` count too, and stop that page from moving. So does a redirect there to a heading.
 - A redirect from `/start` or `/start/` stays when a page moves to `start.md`, and the host decides
   which wins. Each line that stays gets a note if its old address, read as a link with no redirects,
   reaches a page that this run moves there. That's so even if the line leads to that same page.
+  Other carried files get no such note.
 - An outline may name a page by an old address, so applying it twice moves no more pages. The
   exception is one that gives a page another's address, whose second run is refused. Pages that just
   trade places may trade back on a second run.
