@@ -88,8 +88,8 @@ pub fn Lines.folder_moves(self, carried: [Entry], after: Tree) -> Moves {
 
 // Returns the pages that are in a line's destination, and have an old address in its folder.
 pub fn Lines.pages_carried_earlier(self, earlier: Redirects) -> List<Address> {
-  earlier.filter_map((from, page) => {
-    if is_within(page, (try @deciding(from)).to) { copy page } else { none }
+  earlier.filter_map((from, to) => {
+    if is_within(to.page, (try @deciding(from)).to) { copy to.page } else { none }
   })
 }
 

@@ -34,7 +34,7 @@ pub fn find_pages(entries: [Entry], before: Tree, earlier: Redirects) -> List<En
 
   var found = List<Entry>(), seen = Set<Address>(), problems = List<Text>()
   for entry in entries {
-    page = earlier.get(entry.from) else entry.from
+    page = earlier.get(entry.from)?.page else entry.from
     name = addresses.text(page)
     if not before.is_page(page) {
       problems.push("outline line {entry.line}: there's no page {name}")

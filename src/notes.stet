@@ -85,7 +85,7 @@ pub fn on_other_files(before: Docs, search: Search, outline: Str) -> List<Text> 
 pub fn on_reused_addresses(page_moves: Moves, earlier: Redirects) -> List<Text> {
   var notes = List<Text>()
   for from, to in page_moves {
-    if page_moves.has(to) or (earlier.get(to) is some(page) and page != from) {
+    if page_moves.has(to) or (earlier.get(to) is some(led_to) and led_to.page != from) {
       notes.push("{text(to)} will be a different page, so that address has no redirect")
     }
   }

@@ -1,6 +1,8 @@
-// The list of redirects. Each line is a comment, or an old address and the page that it now has:
+// The list of redirects. Each line is a comment, or an old address and the page that it now has,
+// with or without a heading:
 //
 //     /setup/install.md /guide/install.md
+//     /faq.md /help.md#common-questions
 import ./addresses { Address, Route }
 import ./moves { Moves, address_after }
 import ./outline { Entry }
@@ -11,14 +13,17 @@ import ./tree { Tree }
 
 pub const file_name = "redirects.txt"
 
-// The page that each old address leads to.
-pub type Redirects = Map<Address, Address>
+// The heading is as it's written, without its `#`.
+pub data Destination { page: Address, heading: Text? = none }
+
+// Where each old address leads.
+pub type Redirects = Map<Address, Destination>
 
 // The destinations in each list that's in a folder inside DOCS, by that folder. They're given
 // from the top of DOCS.
 pub type InnerLists = Map<Address, List<Address>>
 
-data Redirect { from: Address, to: Address }
+data Redirect { from: Address, to: Destination }
 
 spec fn redirects_from(line: Str, address: Address) -> Bool {
   parse_line(line) is some(redirect) and redirect.from == address
@@ -28,7 +33,7 @@ spec fn redirects_from(line: Str, address: Address) -> Bool {
 // page is there again.
 pub fn read(list: Str, before: Tree) -> Redirects {
   claim if succeeds {
-    every from, to in result { before.is_page(to) and not before.is_page(from) }
+    every from, to in result { before.is_page(to.page) and not before.is_page(from) }
   }
 
   // None is made up.
@@ -58,8 +63,8 @@ pub fn read(list: Str, before: Tree) -> Redirects {
   var direct = Redirects()
   for from, _ in hops {
     if before.is_page(from) { continue }
-    if page_at_end(from, hops, before) is some(page) {
-      direct[from] = page
+    if chain_end(from, hops, before) is some(end) {
+      direct[from] = end
     } else {
       problems.push("{file_name}: {spell(from)} leads to no page: correct its line, or remove it")
     }
@@ -69,12 +74,14 @@ pub fn read(list: Str, before: Tree) -> Redirects {
   direct
 }
 
-// A chain with more steps than there are redirects is a loop.
-fn page_at_end(from: Address, hops: Redirects, before: Tree) -> Address? {
-  var at = from
+// The last heading on the way wins. A chain with more steps than there are redirects is a loop.
+fn chain_end(from: Address, hops: Redirects, before: Tree) -> Destination? {
+  var at = Destination { page: from }
   for _ in 0..hops.size {
-    at = try hops.get(at)
-    if before.is_page(at) { return at }
+    next = try hops.get(at.page)
+    at.page = next.page
+    if next.heading is not none { at.heading = next.heading }
+    if before.is_page(at.page) { return at }
   }
 
   none
@@ -82,16 +89,25 @@ fn page_at_end(from: Address, hops: Redirects, before: Tree) -> Address? {
 
 // Returns the redirects for after the moves. `live` has the pages' addresses by then.
 pub fn updated(earlier: Redirects, page_moves: Moves, live: Set<Address>) -> Redirects {
-  require every _, page in earlier { live.has(address_after(page_moves, page)) }
+  require every _, to in earlier { live.has(address_after(page_moves, to.page)) }
   require every _, page in page_moves { live.has(page) }
 
   // Every redirect reaches a live page in one hop, and none hides a page.
-  claim every from, to in result { live.has(to) and not result.has(to) and not live.has(from) }
+  claim every from, to in result {
+    live.has(to.page) and not result.has(to.page) and not live.has(from)
+  }
 
-  // No old address is forgotten: it leads to the same page as before, unless a page now has it.
-  claim every from, to in page_moves { live.has(from) or result.get(from) == to }
+  // No old address is forgotten: it leads to the same page and heading as before, unless a page now
+  // has it.
+  claim every from, to in page_moves {
+    live.has(from) or result.get(from) == Destination { page: to, heading: none }
+  }
+
   claim every from, to in earlier {
-    live.has(from) or page_moves.has(from) or result.get(from) == address_after(page_moves, to)
+    live.has(from)
+      or page_moves.has(from)
+      or result.get(from)
+        == Destination { page: address_after(page_moves, to.page), heading: to.heading }
   }
 
   // There are no others: each is from an address that a page has just left, or that had one.
@@ -99,11 +115,13 @@ pub fn updated(earlier: Redirects, page_moves: Moves, live: Set<Address>) -> Red
 
   var all = Redirects()
   for from, to in earlier {
-    if not live.has(from) { all[from] = address_after(page_moves, to) }
+    if not live.has(from) {
+      all[from] = Destination { ..to, page: address_after(page_moves, to.page) }
+    }
   }
 
   for from, to in page_moves {
-    if not live.has(from) { all[from] = to }
+    if not live.has(from) { all[from] = Destination { page: to } }
   }
 
   all
@@ -122,7 +140,7 @@ pub fn check_name_is_free(after: Tree, carried: [Entry]) {
 
 // Reads a list that's in this folder. Lines that aren't redirects are ignored.
 pub fn destinations_in(list: Str, folder: [Text]) -> List<Address> {
-  list.lines().filter_map(line => folder + (try parse_line(line)).to)
+  list.lines().filter_map(line => folder + (try parse_line(line)).to.page)
 }
 
 spec fn all_stay(pages: [Address], moved: Moves, before: Tree) -> Bool {
@@ -191,14 +209,14 @@ pub fn write(list: Str, redirects: Redirects) -> Text {
     if parse_line(line) is some(redirect) {
       to = redirects.get(redirect.from) else continue
       written.add(redirect.from)
-      lines.push(if to == redirect.to { "{line}" } else { "{line.words().list()[0]} {spell(to)}" })
+      lines.push(if to == redirect.to { "{line}" } else { "{line.words().list()[0]} {to.text()}" })
     } else {
       lines.push(line)
     }
   }
 
   for from, to in redirects {
-    if not written.has(from) { lines.push("{spell(from)} {spell(to)}") }
+    if not written.has(from) { lines.push("{spell(from)} {to.text()}") }
   }
 
   if lines == list.lines().map(line => copy line) {
@@ -225,13 +243,25 @@ fn is_comment(line: Str) -> Bool { line.is_blank() or line.trim().starts_with("#
 
 fn parse_line(line: Str) -> Redirect? {
   [from, to] = line.words().list() else return none
-  Redirect { from: try parse_address(from), to: try parse_address(to) }
+  Redirect { from: try parse_address(from), to: try parse_destination(to) }
+}
+
+fn parse_destination(word: Str) -> Destination? {
+  path_size = (try targets.read(word, :markdown)).path_size
+  page = try parse_address(word[..path_size])
+  if path_size == word.size { return Destination { page } }
+  heading = try word[path_size..].strip_prefix("#")
+  if heading.is_empty() { none } else { Destination { page, heading } }
 }
 
 fn parse_address(word: Str) -> Address? {
   target = try targets.read(word, :markdown)
   is_plain = target.is_from_top and target.route.ups == 0 and target.path_size == word.size
   if is_plain { target.route.names } else { none }
+}
+
+fn Destination.text(self) -> Text {
+  if @heading is some(heading) { "{spell(@page)}#{heading}" } else { spell(@page) }
 }
 
 fn spell(address: Address) -> Text { "/" + address.map(name => targets.escape(name)).join("/") }

@@ -55,6 +55,56 @@ test "an outline may name a page by an old address" {
   expect plan_for("/old.md /a.md", "old.md -> a.md").moves.is_empty()
 }
 
+test "each line of a chain gets the last heading on its way" {
+  expect list_after("/x /y#one\n/y /z#two\n/z /a.md\n/w /z\n", "")
+    == "/x /a.md#two\n/y /a.md#two\n/z /a.md\n/w /a.md\n"
+
+  // The chain ends at b.md, so that address's line isn't on the way.
+  expect list_after("/b.md /a.md#one\n/x /b.md\n", "") == "/x /b.md\n"
+}
+
+test "a heading is all that follows the first #, exactly as it's written" {
+  heading = each("#", "?", "a#b?c", "%zz%2f", "../é", `&amp;\(`, `{{a}}`)
+  expect list_after("/x /a.md#{heading}\n", "a.md -> c.md") == "/x /c.md#{heading}\n/a.md /c.md\n"
+}
+
+test "a # in a character reference is part of a name" {
+  expect list_after("/x /&#97;.md\n/y /&#97;.md#b\n", "a.md -> c.md")
+    == "/x /c.md\n/y /c.md#b\n/a.md /c.md\n"
+}
+
+test "an empty heading, one on the old address and a query are refused" {
+  line = each(
+    "/x /a.md#",
+    "/x#b /a.md",
+    "/x /a.md?b",
+    "/x /a.md?b#c",
+    "/x #b",
+    "/x a.md#b",
+    "/x /a.md#b c",
+    `/x /a.md\#b`,
+  )
+  expect list_after(line, "") fails Refusal {
+    problems: ["redirects.txt line 1: expected /OLD-ADDRESS /NEW-ADDRESS"],
+  }
+}
+
+test "two lines from one address have to have the same heading, or none" {
+  (first, second) = each(("#b", "#c"), ("#b", "#B"), ("#b", "#%62"), ("#b", ""), ("", "#b"))
+  expect list_after("/x /a.md{first}\n/x /a.md{second}\n", "") fails Refusal {
+    problems: ["redirects.txt line 2: that address already leads somewhere else"],
+  }
+
+  twice = "/x /a.md{first}\n".repeat(2)
+  expect list_after(twice, "") == twice
+}
+
+test "a redirect to a heading counts as one to its page" {
+  expect plan_for("/old.md /a.md#b", "old.md -> a.md").moves.is_empty()
+  expect list_after("/old.md /a.md#b\n", "a.md -> old.md") == "/a.md /old.md\n"
+  expect destinations_in("/x /a.md#b\n/y /b.md#", ["v"]) == [addresses.parse("v/a.md")]
+}
+
 // With so few, the lines often share an address, chain and loop. The last three are pages.
 const odd_addresses: List<Text> = ["old", "o d/#1.md", "100%.md", "a.md", "x/é (1).md", "a?&b.md"]
 
@@ -62,37 +112,59 @@ type Pick = Int where 0 <= it < 6
 
 fn picked(pick: Pick) -> Address { addresses.parse(odd_addresses[pick]) }
 
+table Ending | written: Str {
+  bare       | ""
+  plain      | "#top"
+  odd        | "#Caf%c3%a9/../(x)?y#z"
+}
+
+data Hop { to: Pick, ending: Ending }
+
+fn destination_of(to: Pick, ending: Ending) -> Destination {
+  Destination { page: picked(to), heading: ending.written.strip_prefix("#") }
+}
+
 // Follows the first line from each address, for more steps than a chain can have.
-fn end_of_chain(from: Pick, hops: [(Pick, Pick)]) -> Pick? {
-  var at = from
+fn end_of_chain(from: Pick, hops: [(Pick, Hop)]) -> Destination? {
+  var at = from, endings = List<Ending>()
   for _ in odd_addresses {
-    if at < 3 { at = (try hops.first_where(hop => hop.0 == at)).1 }
+    if at >= 3 { continue }
+    hop = (try hops.first_where(line => line.0 == at)).1
+    endings.push(hop.ending)
+    at = hop.to
   }
 
-  if at < 3 { none } else { at }
+  if at < 3 { return none }
+  destination_of(at, endings.last_where(ending => ending is not :bare) else Ending.bare)
 }
 
 test "a list is read as its chains lead, and written with just the redirects given" (
-  first_hops: [Pick?; 6],
-  later_pages: [Pick?; 3],
+  first_hops: [Hop?; 6],
+  later_hops: [Hop?; 3],
 ) {
-  var hops = List<(Pick, Pick)>(), later = Redirects()
-  for from, hop in first_hops {
-    if hop is some(to) { hops.push((from, to)) }
+  var hops = List<(Pick, Hop)>(), later = Redirects()
+  for from, first in first_hops {
+    if first is some(hop) { hops.push((from, hop)) }
   }
 
-  for from, page in later_pages {
-    if page is some(to) { later[picked(from)] = picked(3 + to % 3) }
+  for from, given in later_hops {
+    if given is some(hop) {
+      later[picked(from)] = destination_of(3 + hop.to % 3, hop.ending)
+    }
   }
 
   pages = helpers.tree_of(odd_addresses[3..].map(path => path[..]))
-  list = hops.map(((from, to)) => "# note\n{spell(picked(from))}\t{spell(picked(to))}\n").join("")
+  list = hops
+    .map(((from, hop)) => {
+      "# note\n{spell(picked(from))}\t{spell(picked(hop.to))}{hop.ending.written}\n"
+    })
+    .join("")
   ends = hops.filter(hop => hop.0 < 3).map(((from, _)) => (from, end_of_chain(from, hops)))
   if ends.any(end => end.1 is none) {
     expect read(list, pages) fails Refusal { .. }
   } else {
     expect read(list, pages)
-      == Map.of(ends, ((from, end)) => (picked(from), picked(end else panic("it has an end"))))
+      == Map.of(ends, ((from, end)) => (picked(from), end else panic("it has an end")))
   }
 
   written = write(list, later)

@@ -162,8 +162,8 @@ fn Site.forgiven(self, address: Address, prefers_folder: Bool) -> Reach? {
 
 fn Site.redirected(self, address: Address) -> Reach? {
   for (old_address, form) in [(address, Form.full)] + pages_meant_by(address) {
-    if @redirects.get(old_address) is some(page) {
-      return Reach { place: Route { names: page }, form }
+    if @redirects.get(old_address) is some(to) {
+      return Reach { place: Route { names: to.page }, form }
     }
   }
 

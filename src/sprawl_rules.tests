@@ -242,7 +242,8 @@ test "a move is refused just if an inner list leads to the page" (seed: u64) wit
   others = paths
     .map(path => encoded(path.trim_prefix("{folder}/")))
     .flat_map(path => ["# /{path}", "/{path} /gone.md", "/old /{path} 301", "/old {path}"])
-  lines = destinations.map(to => "/old /{to}") + others + ["\n{paths.size}"]
+  heading = samples.one_of(edit rng, ["", "#top"])
+  lines = destinations.map(to => "/old /{to}{heading}") + others + ["\n{paths.size}"]
   list = "{folder}/redirects.txt"
   start = samples.one_of(edit rng, ["", "\u{feff}"])
   before.files.push(File { path: list, parts: [start + lines.join("\r\n")] })
