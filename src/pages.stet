@@ -50,7 +50,7 @@ fn place_after(moved: Moves, place: Route) -> Route {
 }
 
 // Returns the page's new text. A link that still works is left as it's written. `moved` also has
-// the folders that links follow.
+// the folders that links follow. A link that relied on a redirect gets the heading that it gave.
 pub fn Page.repaired(self, moved: Moves, after: Site) -> List<u8> {
   claim if succeeds { @is_repaired_by(result, moved, after) }
 
@@ -60,12 +60,19 @@ pub fn Page.repaired(self, moved: Moves, after: Site) -> List<u8> {
   for PageLink { link, status } in @links {
     :working(target, reach) = status else continue
     wanted = Reach { ..copy reach, place: place_after(moved, reach.place) }
-    if after.leads_to(address, target, wanted.place) { continue }
-    path = after.path_to(address, wanted, target)
-    changes.push(Edit {
-      span: Span { start: link.span.start, end: link.span.start + target.path_size },
-      replacement: (if is_utf8 { path } else { path.percent_encode(ascii) }).into_bytes(),
-    })
+    if not after.leads_to(address, target, wanted.place) {
+      changes.push(Edit {
+        span: Span { start: link.span.start, end: link.span.start + target.path_size },
+        replacement: encoded(after.path_to(address, wanted, target), is_utf8),
+      })
+    }
+
+    if reach.heading is some(heading) {
+      changes.push(Edit {
+        span: heading_span(@text, link),
+        replacement: encoded(targets.spell_heading(heading), is_utf8),
+      })
+    }
   }
 
   text = edits.apply(@text, changes)
@@ -76,10 +83,22 @@ pub fn Page.repaired(self, moved: Moves, after: Site) -> List<u8> {
   text
 }
 
+fn encoded(take text: Text, is_utf8: Bool) -> List<u8> {
+  (if is_utf8 { text } else { text.percent_encode(ascii) }).into_bytes()
+}
+
+// This includes the `#`. If the link has no heading, it's the empty span at its end.
+fn heading_span(page: [u8], link: Link) -> Span {
+  size = targets.size_before_heading(link.span.of(page), link.syntax)
+  Span { start: link.span.start + size, end: link.span.end }
+}
+
 // Reads the new text from scratch. It must have the same links, each working one must reach the
-// same file and heading, and every byte must be the same apart from those links' paths.
+// same file and heading, and every byte must be the same apart from those links' paths and the
+// headings that redirects gave them.
 fn Page.is_repaired_by(self, text: [u8], moved: Moves, after: Site) -> Bool {
   address = moves.address_after(moved, @address)
+  is_utf8 = @text.utf8() is not none
   new_links = links.find(text)
   if new_links.size != @links.size { return false }
 
@@ -92,7 +111,17 @@ fn Page.is_repaired_by(self, text: [u8], moved: Moves, after: Site) -> Bool {
     if @text[old_at..link.span.start] != text[new_at..span.start] { return false }
     old_at = link.span.start + target.path_size
     new_at = span.start + new_target.path_size
-    if @text[old_at..link.span.end] != text[new_at..span.end] { return false }  // the heading
+    if reach.heading is some(heading) {
+      own = heading_span(@text, link)
+      if own.of(@text).find_in(spans.line_breaks) is not none { return false }  // It would be lost.
+      given = encoded(targets.spell_heading(heading), is_utf8)
+      if @text[old_at..own.start] + given != text[new_at..span.end] { return false }
+    } else if @text[old_at..link.span.end] != text[new_at..span.end] {
+      return false
+    }
+
+    old_at = link.span.end
+    new_at = span.end
   }
 
   @text[old_at..] == text[new_at..]

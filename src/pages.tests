@@ -1,14 +1,17 @@
 import ./addresses { parse }
 import ./helpers { tree_of }
 import ./problems { Refusal }
+import ./redirects { Destination }
 
 // The page a.md moves to x/a.md, and b.md to y/new.md. c.md stays.
 fn example_moves() -> Moves {
   Map.of_pairs([(parse("a.md"), parse("x/a.md")), (parse("b.md"), parse("y/new.md"))])
 }
 
-fn page_of(text: [u8]) -> Page {
-  read(["a.md"], text, Site(tree_of(["a.md", "b.md", "c.md"])))
+// The old address faq.md leads to this heading of c.md.
+fn page_of(text: [u8], heading: Str = "faq") -> Page {
+  earlier = Map.of_pairs([(parse("faq.md"), Destination { page: ["c.md"], heading })])
+  read(["a.md"], text, Site(tree_of(["a.md", "b.md", "c.md"]), earlier))
 }
 
 fn site_after() -> Site { Site(tree_of(["x/a.md", "y/new.md", "c.md"])) }
@@ -66,6 +69,48 @@ test "the check rejects a wrong page, a wrong heading and any other change" {
 
 test "a rewrite that would change how the page reads is refused" {
   expect repair("[a](../a(b#c))") fails Refusal {
+    problems: ["a.md has a link that can't be rewritten safely"],
+  }
+}
+
+test "a link that worked through a redirect gets its heading, in place of its own" {
+  expect repair(`[a](faq.md) [b](<faq#x> "y") [c](faq.md?raw) <a href='/faq.html?a&#38;b&#35;x'>`)
+    == `[a](../c.md#faq) [b](<../c#faq> "y") [c](../c.md?raw#faq) <a href='/c.html?a&#38;b#faq'>`
+}
+
+test "that heading is escaped where it has to be" {
+  page = page_of("[a](faq.md)", heading: `é%20/../f(x)?&lt;|"#`)
+  expect page.repaired(example_moves(), site_after()).utf8_lossy()
+    == "[a](../c.md#é%20/../f%28x%29?%26lt%3B%7C%22#)"
+  expect page_of(concat([[0xe9], "[a](faq.md)"]), heading: "é")
+      .repaired(example_moves(), site_after())
+    == concat([[0xe9], "[a](../c.md#%C3%A9)"])
+}
+
+test "any heading can be put in any kind of link" (written: Text) {
+  heading = written.replace("%", "")
+  (start, end) = each(
+    ("[a](", ")"),
+    ("a|b\n-|-\n[a](<", ">)|`"),
+    ("[a]: ", ""),
+    ("a <a href=", ">"),
+    ("<a href='", "'>"),
+    ("<img srcset=\"", ", //b 2x\">"),
+  )
+  text = page_of("{start}faq.md{end}", heading).repaired(example_moves(), site_after())
+  in_link = text.strip_prefix("{start}../c.md#")?.strip_suffix(end)
+  expect in_link?.percent_decode() == copy heading.bytes
+}
+
+test "the check rejects a link without its redirect's heading, or without its query" {
+  page = page_of("[a](faq.md?q#x) b")
+  expect page.is_repaired_by("[a](../c.md?q#faq) b", example_moves(), site_after())
+  wrong = each("?q) b", "?q#x) b", "?q#x#faq) b", "#faq) b", "?q#faq) c")
+  expect not page.is_repaired_by("[a](../c.md{wrong}", example_moves(), site_after())
+}
+
+test "a link's own heading isn't replaced if that would join two lines" {
+  expect repair("<a href='faq.md#x\ny'>") fails Refusal {
     problems: ["a.md has a link that can't be rewritten safely"],
   }
 }

@@ -25,6 +25,12 @@ test "a link from above the top becomes relative if a redirect would take it" {
   expect planned.rewrites.get(["b.md"])?.utf8_lossy() == "[x](a.md)"
 }
 
+test "a link from above the top becomes relative if a redirect would give it a heading" {
+  before =
+    docs_of([("x.md", ""), ("b.md", "[x](/docs/x.md)"), ("redirects.txt", "/docs/a.md /x.md#y")])
+  expect make(before, "x.md -> a.md").rewrites.get(["b.md"])?.utf8_lossy() == "[x](a.md)"
+}
+
 test "a folder can change its case only if nothing stays in it" {
   before = docs_of([("guide/a.md", ""), ("guide/b.md", "")])
   expect make(before, "Guide/\n  guide/a.md\n  guide/b.md").moves.size == 2

@@ -46,6 +46,11 @@ test "a link that worked through a redirect keeps its page when another takes th
   expect rewrites.get(["b.md"])?.utf8_lossy() == "[a](a.md#x) [a](a)"
 }
 
+test "a link keeps a redirect's heading even if its page takes the old address" {
+  rewrites = plan_for("/old.md /a.md#y", "a.md -> old.md").rewrites
+  expect rewrites.get(["b.md"])?.utf8_lossy() == "[a](old.md#y) [a](old#y)"
+}
+
 test "a link that worked through a folder's redirect doesn't end as a.md/" {
   before = docs_of([("a.md", ""), ("b.md", "[a](old/#x)"), (file_name, "/old/ /a.md")])
   expect plan.make(before, "").rewrites.get(["b.md"])?.utf8_lossy() == "[a](a.md#x)"

@@ -14,7 +14,8 @@ pub type Form = full | without_extension | as_html | as_folder
 pub data Reach {
   place: Route,  // from the top
   form: Form = :full,
-  mount: Address = [],  // what comes before the top in a path such as /docs/a.md
+  mount: Address = [],    // what comes before the top in a path such as /docs/a.md
+  heading: Text? = none,  // from a redirect on the way, which overrides the link's own
 }
 
 pub type Site {
@@ -60,13 +61,15 @@ pub fn Site.reach_if_published(self, page: Address, target: Target) -> Address? 
   if tree.kind_of_file(name_of(place.names)) is :page | :picture { place.names } else { none }
 }
 
-// Unlike `reach`, this forgives nothing. Nor may forgiving the link take it somewhere else.
+// Unlike `reach`, this forgives nothing. Nor may forgiving the link take it somewhere else,
+// even to another heading.
 pub fn Site.leads_to(self, page: Address, target: Target, place: Route) -> Bool {
   prefers_folder = target.prefers_folder()
   for named in @places_named(page, target) {
     if named.place == place { return prefers_folder or not @is_folder_behind_page(place) }
     if @look_up(named.place, prefers_folder) is some(found) { return found.place == place }
-    if @forgiven(named.place.names, prefers_folder) is some(found) and found.place != place {
+    if @forgiven(named.place.names, prefers_folder) is some(found)
+        and (found.place != place or found.heading is not none) {
       return false
     }
   }
@@ -163,7 +166,7 @@ fn Site.forgiven(self, address: Address, prefers_folder: Bool) -> Reach? {
 fn Site.redirected(self, address: Address) -> Reach? {
   for (old_address, form) in [(address, Form.full)] + pages_meant_by(address) {
     if @redirects.get(old_address) is some(to) {
-      return Reach { place: Route { names: to.page }, form }
+      return Reach { place: Route { names: to.page }, form, heading: to.heading }
     }
   }
 

@@ -6,7 +6,7 @@ import ./addresses { Route }
 import ./spans { Syntax }
 
 pub data Target {
-  path_size: Size,  // The bytes after these are a query or a heading, and are never rewritten.
+  path_size: Size,  // The bytes after these are a query or a heading.
   route: Route,
   is_from_top: Bool,
   starts_with_dot: Bool,
@@ -48,6 +48,18 @@ fn unescaped_path(written: [u8], syntax: Syntax) -> (List<u8>, Size) {
   (path, at)
 }
 
+// Returns the size of a target's path and query, which is all that comes before any heading.
+pub fn size_before_heading(written: [u8], syntax: Syntax) -> Size {
+  var at: Size = 0
+  while at < written.size {
+    (piece, size) = unescape_next(written[at..], syntax)
+    if piece.starts_with("#") { break }
+    at += size
+  }
+
+  at
+}
+
 fn unescape_next(rest: [u8], syntax: Syntax) -> (List<u8>, Size) {
   if rest[0] == '\\' and syntax is :html { return (['/'], 1) }  // Browsers read it so.
   if spans.is_escape(rest, 0) { return ([rest[1]], 2) }
@@ -72,6 +84,15 @@ pub fn Target.spell(self, route: Route) -> Text {
 // These mean nothing special in a URL, in Markdown or in HTML.
 const plain =
   ascii_set_where(c => c.is_letter() or c.is_digit() or c is '-' | '.' | '_' | '~' | '+' | '@')
+
+// Writes a redirect's heading, with its `#`, so that it's safe in any link. It's already part of a
+// URL, so its own escapes are kept.
+pub fn spell_heading(heading: Str) -> Text {
+  "#"
+    + heading.chars
+      .map(c => if c is '%' | '/' | '?' | '#' | ':' | '!' { "{c}" } else { escape("{c}") })
+      .join("")
+}
 
 // Letters of any script are left readable.
 pub fn escape(name: Str, keeps_spaces: Bool = false) -> Text {
