@@ -3,8 +3,8 @@
 
 pub data Browser {
   files: List<Text>,
-  folders: List<Text>,  // without a / at the end, and "" for the top
-  redirects: Map<Text, Text> = Map(),
+  folders: List<Text>,                 // without a / at the end, and "" for the top
+  redirects: Map<Text, Text> = Map(),  // Each page may be followed by # and a heading.
   ignores_case: Bool = false,
 }
 
@@ -85,7 +85,14 @@ pub fn Browser.reached_if_published(self, page: Str, link: Str) -> Text? {
   if @files.has(file) and (is_page(file) or file.ends_with(".png")) { file } else { none }
 }
 
-pub fn Browser.reached(self, page: Str, link: Str) -> Text? {
+pub fn Browser.reached(self, page: Str, link: Str) -> Text? { (try @opened(page, link)).cut('#').0 }
+
+// Returns the heading that a redirect sends a link to, whatever its own is.
+pub fn Browser.heading_given(self, page: Str, link: Str) -> Text? {
+  (try @opened(page, link)).cut('#').1
+}
+
+fn Browser.opened(self, page: Str, link: Str) -> Text? {
   for place in places_named(page, link) {
     if @found_at(place, link) is some(found) { return found }
     for file in files_meant_by(place) {

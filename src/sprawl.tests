@@ -15,6 +15,9 @@ const page_names: List<Text> = [
 const other_names: List<Text> = ["p.png", "p.png", "P.png", "p-2.png", "x.html"]
 const carried_names: List<Text> = other_names + ["m.pdf", "M.pdf", ".pages", "b", "x"]
 
+// Each heading that a redirect may lead to, and how a link has to write it.
+pub const headings: Map<Text, Text> = Map.of_pairs([("faq", "faq"), ("é)|'`#?", "é%29%7C%27%60#?")])
+
 // A file is known by its position. `parts` has the text before, between and after its links, and
 // ends with that position.
 pub data File {
@@ -27,7 +30,7 @@ pub data File {
 
 pub data Sprawl {
   files: List<File> = [],
-  redirects: Map<Text, Text> = Map(),
+  redirects: Map<Text, Text> = Map(),     // as in a Browser
   folder_lines: Map<Text, Text> = Map(),  // Each destination ends with /, unless it's the top.
 }
 
@@ -196,7 +199,10 @@ pub fn new(seed: u64, carries: Bool = false) -> Sprawl {
   pages = paths.filter(path => is_page(path))
   for _ in 0..rng.below(4) {
     from = any_path(edit rng, page_names + ["old"])
-    if not paths.has(from) { sprawl.redirects[from] = samples.one_of(edit rng, pages) }
+    heading = if rng.chance(0.5) { "#{samples.one_of(edit rng, headings.keys())}" } else { "" }
+    if not paths.has(from) {
+      sprawl.redirects[from] = samples.one_of(edit rng, pages) + heading
+    }
   }
 
   // Links to the last two are likely to be broken until a page moves there.
@@ -243,7 +249,11 @@ pub fn Sprawl.write(self) {
     outline.add(if to.is_empty() { "{from}/*\n" } else { "{to}\n  {from}/*\n" })
   }
 
-  for from, to in @redirects { list.add("/{encoded(from)} /{encoded(to)}\n") }
+  for from, to in @redirects {
+    page = to.cut('#').0
+    list.add("/{encoded(from)} /{encoded(page)}{to[page.size..]}\n")
+  }
+
   if not list.is_empty() { write_file("docs/redirects.txt", list) }
   write_file("outline", outline)
 }

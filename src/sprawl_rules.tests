@@ -19,6 +19,19 @@ fn links_in(text: Str, file: File) -> List<Text> {
   links
 }
 
+// Returns the file with the heading that each link opens, which a redirect may decide.
+fn with_headings_opened(file: File, old_site: Browser) -> File {
+  var parts = copy file.parts
+  for index, link in file.links {
+    heading = old_site.heading_given(file.path, link) else continue
+    rest = file.parts[index + 1]
+    query = if rest.starts_with("?raw") { "?raw" } else { "" }
+    parts[index + 1] = "{query}#{sprawl.headings[heading]}{rest[query.size..].trim_prefix("#top")}"
+  }
+
+  File { ..file, parts }
+}
+
 fn check_links(before: Sprawl, after: Snapshot, paths: Map<Text, Text>) {
   old_site = before.browser()
 
@@ -27,7 +40,7 @@ fn check_links(before: Sprawl, after: Snapshot, paths: Map<Text, Text>) {
   forgiving = after.browser()
   for file in before.files {
     page = paths[file.path]
-    for index, link in links_in(after.files[page], file) {
+    for index, link in links_in(after.files[page], with_headings_opened(file, old_site)) {
       old_link = file.links[index]
       place = old_site.reached(file.path, old_link) else {
         expect link == old_link
@@ -42,9 +55,11 @@ fn check_links(before: Sprawl, after: Snapshot, paths: Map<Text, Text>) {
 
       wanted = paths.get(place) else new_site.index_of(folder) else folder
       expect new_site.reached(page, link) == wanted and forgiving.reached(page, link) == wanted
+      expect forgiving.heading_given(page, link) is none
       expect link == old_link
         or new_site.reached(page, old_link) != wanted
         or forgiving.reached(page, old_link) != wanted
+        or forgiving.heading_given(page, old_link) is not none
       if link != old_link and paths.has(place) and link.ends_with("/") {
         expect not browser.places_named(page, link).has(wanted)  // A disk won't take `a.md/`.
       }
@@ -74,7 +89,11 @@ fn check_places(before: Sprawl, after: Snapshot, paths: Map<Text, Text>) {
 
 fn check_redirects(before: Sprawl, after: Snapshot, paths: Map<Text, Text>) {
   pages = paths.values().filter(path => is_page(path))
-  earlier = before.redirects.map((from, to) => (copy from, paths[to]))
+  earlier = before.redirects.map((from, to) => {
+    page = to.cut('#').0
+    (copy from, paths[page] + to[page.size..])
+  })
+
   left = paths.map((from, to) => (copy from, copy to)).filter(((from, _)) => is_page(from))
   expected =
     (earlier + left).filter(((from, _)) => not pages.has(from)).map(((from, to)) => "/{from} /{to}")

@@ -37,8 +37,13 @@ def body(n):
     return f"{n}\n" + "".join(lines)
 
 
+def folded(places):
+    return [(f"folded/{n}.md", f"{path}#part{n}") for n, path in enumerate(places)]
+
+
 for n, path in enumerate(files):
     write(path, body(n) + CODE if n < PAGES else f"{n}\n")
+Path("docs/redirects.txt").write_text("".join(f"/{a} /{b}\n" for a, b in folded(old)))
 Path("outline").write_text("".join(f"{posixpath.dirname(b)}/\n  {a}\n" for a, b in zip(old, new)))
 run("docs", "outline", "--apply")
 
@@ -63,7 +68,7 @@ def check(places, others, redirects):
     assert texts["redirects.txt"] == "".join(f"/{a} /{b}\n" for a, b in redirects)
 
 
-check(new, {}, zip(old, new))
+check(new, {}, [*folded(new), *zip(old, new)])
 
 
 def carried(path):
@@ -77,4 +82,4 @@ Path("outline").write_text("".join(f"book/volume{n}/\n  part{n}/*\n" for n in ra
 run("docs", "outline", "--apply")
 last = [carried(path) for path in new]
 redirects = [*zip(old, last), *sorted(zip(new, last), key=lambda move: move[0].split("/"))]
-check(last, {carried(path): text for path, text in samples.items()}, redirects)
+check(last, {carried(path): text for path, text in samples.items()}, folded(last) + redirects)
