@@ -84,9 +84,18 @@ lines that begin with `#`.
 
     /setup/install.md /getting-started/install.md
 
+If you fold a page into another, its old address can lead to a heading there:
+
+    /faq.md /help.md#common-questions
+
+The heading is kept as you wrote it wherever the page moves, and isn't checked against the page.
+When a chain of redirects is shortened, each line gets the last heading on its way. A link that
+still names `faq.md` is repaired to `help.md#common-questions`, even if it had a heading of its own.
+Take `faq.md` out of your outline, since it now stands for all of `help.md` there.
+
 A `redirects.txt` in a folder inside DOCS is never edited. A move is refused if one of its
-redirects, read from that folder, leads to the page or the carried file. Its other lines are
-ignored.
+redirects, read from that folder, leads to the page or the carried file, with or without a heading.
+Its other lines are ignored.
 
 A redirect from `/start` is kept when a page moves to `start.md`, with a note that it may hide it.
 
@@ -104,24 +113,26 @@ Proved, for every input:
 - The plan puts each picture in the deepest folder that holds all its users' folders, even if it has
   to be numbered. Finding its users is only tested.
 - In the updated redirects, each reaches a live page in one hop, and each old address leads to the
-  same page as before unless a page now has it. There are no others: each is from the address of a
-  page that moves, or from one that the list already had. That the moved pages are among the live
-  ones is checked on every run. Working out which pages are live, parsing the list, following its
-  chains to the right page without dropping one, and writing it are only tested.
+  same page and heading as before unless a page now has it. There are no others: each is from the
+  address of a page that moves, and has no heading, or from one that the list already had. That the
+  moved pages are among the live ones is checked on every run. Working out which pages are live,
+  parsing the list, following its chains to the right page and heading without dropping one, and
+  writing it are only tested.
 - A plan moves no page that a redirect in an inner list names in full. Finding and parsing those
   lists is only tested, and so are shorter names such as `/a`.
 - Without `--apply`, files are only read, and the folder locked.
 
 Checked on every run, before anything is written: each page's new text is parsed again. Every link
 that worked must reach the same file and heading, or folder, and every other byte must be the same.
-Otherwise the move is refused. This check uses the same parser and lookup as the repair, so it can't
-see a mistake in those.
+Otherwise the move is refused. This check uses the same parser, lookup and escaping of a redirect's
+heading as the repair, so it can't see a mistake in those.
 
 Only tested:
 - Telling links from code. That's tried on generated pages of nested blocks whose links are known,
   and on jumbled pages against rustdoc's parser, where that's installed.
 - Working out what a link reaches. Every form of link is compared with a plain model, including
-  those that work through a redirect or in another case, and those that leave DOCS.
+  those that work through a redirect or in another case, and those that leave DOCS. So is the
+  heading that a redirect gives a link.
 - That an outline is refused for a clash of names only when there is one.
 - Which files a `/*` line carries and where to, and which links to folders follow. These are
   compared with a plain model on generated outlines, which are also run twice to see that no file
