@@ -114,8 +114,9 @@ fn Page.is_repaired_by(self, text: [u8], moved: Moves, after: Site) -> Bool {
     if reach.heading is some(heading) {
       own = heading_span(@text, link)
       if own.of(@text).find_in(spans.line_breaks) is not none { return false }  // It would be lost.
-      given = encoded(targets.spell_heading(heading), is_utf8)
-      if @text[old_at..own.start] + given != text[new_at..span.end] { return false }
+      given = heading_span(text, new_links[index])
+      if @text[old_at..own.start] != text[new_at..given.start] { return false }  // the query
+      if given.of(text) != encoded(targets.spell_heading(heading), is_utf8) { return false }
     } else if @text[old_at..link.span.end] != text[new_at..span.end] {
       return false
     }

@@ -114,3 +114,8 @@ test "a link's own heading isn't replaced if that would join two lines" {
     problems: ["a.md has a link that can't be rewritten safely"],
   }
 }
+
+test "a heading isn't added where it would read as part of the query" {
+  page = page_of("<a href='faq.md?a&'>", heading: "65-plus")
+  expect page.repaired(example_moves(), site_after()) fails Refusal { .. }
+}
