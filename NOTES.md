@@ -66,7 +66,7 @@
 - A link that only worked through a redirect, or on a disk that ignores case, is rewritten to work
   without them. If the redirect has a heading, that replaces the link's own, with `%` escapes for
   what could mean something in Markdown or HTML. Any query is kept. The move is refused if the
-  link's own heading runs over a line break.
+  link's own heading runs over a line break, or if the new one would read as part of the query.
 - A link that's broken or leaves DOCS is also read as on a site that serves `a.md` as `a/`, unless
   it's on its folder's index page. There `../b/` means `b.md` even beside a folder `b/`. If it then
   reaches a page or a picture, and that or the link's own page moves, it gets a note. One that
