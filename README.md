@@ -100,27 +100,32 @@ Its other lines are ignored.
 A redirect from `/start` is kept when a page moves to `start.md`, with a note that it may hide it.
 
 ## What's proved, checked and tested
-Proved, for every input:
-- The route that's worked out from a folder to a file leads to that file. Reading and writing it as
-  a link's text is only tested.
+Each run first makes a plan, which is what the preview shows. These are proved, for any input that
+isn't refused. Reading your files and outline, sending each page where the outline says, and carrying
+out the plan on the disk are only tested.
+- The route from a folder to a file leads to that file. Reading and writing a route as a link's text
+  is only tested.
 - Replacing parts of a page keeps all the bytes between them.
-- In a plan, no file of any kind gets the same address as another that moves, or as any file or
-  folder that's there and doesn't move. Which names count as the same apart from case is only
-  tested. So is keeping clear of new folders and of a new `redirects.txt`, and carrying out the
-  plan.
-- A plan only moves what was read as a plain file. Telling those from symbolic links, special files,
-  `.git` and `node_modules` is only tested, and so is refusing a line that would carry one.
-- The plan puts each picture in the deepest folder that holds all its users' folders, even if it has
-  to be numbered. Finding its users is only tested.
-- In the updated redirects, each reaches a live page in one hop, and each old address leads to the
-  same page and heading as before unless a page now has it. There are no others: each is from the
-  address of a page that moves, and has no heading, or from one that the list already had. That the
-  moved pages are among the live ones is checked on every run. Working out which pages are live,
-  parsing the list, following its chains to the right page and heading without dropping one, and
-  writing it are only tested.
-- A plan moves no page that a redirect in an inner list names in full. Finding and parsing those
-  lists is only tested, and so are shorter names such as `/a`.
-- Without `--apply`, files are only read, and the folder locked.
+- No two files move to the same address, and none moves onto a file or a folder that stays. Which
+  names count as the same apart from case is only tested. So is keeping clear of new folders and of
+  a new `redirects.txt`.
+- Only plain files move. Telling them from symbolic links, special files, `.git` and `node_modules`
+  is only tested, and so is refusing a line that would carry one of those.
+- A picture that's used goes in the deepest folder that holds all its users, even if it needs a
+  number in its name. Finding those pages, and the folders that they end up in, is only tested.
+- Three things are proved of the updated redirects:
+  - Each reaches a live page in one hop.
+  - Each old address leads to the same page and heading as before, unless a page now has that
+    address. The redirect that's added for a moved page has no heading.
+  - None is made up: each is from an address that was in the list, or that a page has just left.
+
+  Reading the list, following its chains to the right page and heading without dropping a line,
+  working out which pages are live, and writing the list are only tested. That the moved pages are
+  among the live ones is checked on every run.
+- A page doesn't move if an inner list, which is a `redirects.txt` in a folder inside DOCS, leads to
+  it by its full name. Finding and reading those lists is only tested, and so are shorter names such
+  as `/a`.
+- Without `--apply`, it only locks DOCS and reads files.
 
 Checked on every run, before anything is written: each page's new text is parsed again. Every link
 that worked must reach the same file and heading, or folder, and every other byte must be the same.
