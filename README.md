@@ -101,8 +101,8 @@ A redirect from `/start` is kept when a page moves to `start.md`, with a note th
 
 ## What's proved, checked and tested
 Each run first makes a plan, which is what the preview shows. These are proved, for any input that
-isn't refused. Reading your files and outline, sending each page where the outline says, and carrying
-out the plan on the disk are only tested.
+isn't refused. Reading your files and outline, sending each page where the outline says, and
+carrying out the plan on the disk are only tested.
 - The route from a folder to a file leads to that file. Reading and writing a route as a link's text
   is only tested.
 - Replacing parts of a page keeps all the bytes between them.
