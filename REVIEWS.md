@@ -84,3 +84,79 @@ hurt. The first is the one that folding pages is likeliest to meet.
   a page that moves, since CommonMark takes them for links.
 - **Three pages that take each other's addresses in a ring move on again at every run.**
 - **A loop is slow to refuse if many redirects lead into it.** With 20,000 of them it took 30 s.
+
+## 2027-01-07, second review, at e444098
+The code is the same as above, so those four bugs still stand. Tried on the built program:
+- DOCS under different names, templates in links, other encodings and kinds of front matter, and
+  folded index pages.
+- 6,000 random trees, each given three outlines in turn, against a model of my own for links,
+  pictures, redirects and second runs. They all agreed.
+- 12,000 jumbled pages with tables, tabs and CR LF, against rustdoc. The 45 that differed had
+  malformed markup, nearly all of it tables, and I count none as a bug.
+- 30 moves stopped by SIGINT, SIGTERM or SIGHUP, limits on file size and open files, and eight ways
+  of changing DOCS between reading and applying. No file was lost.
+- 10,000 pictures with one name, 10,000 symbolic links, a chain of 3,000 redirects and pictures
+  written as `data:`. Each took 4 s or less.
+
+### Bugs
+All three exit with 0. Each input was run with `--apply`.
+
+**1. Links aren't repaired when a folder inside DOCS has the same name as DOCS.** A repository
+called `docs` that has a `docs/` folder meets this. So does an outline that begins with `docs/`.
+- Input: DOCS is called `docs`. It holds `docs/p.png`, and `index.md` with `![p](/docs/p.png)`. The
+  outline is `index.md`.
+- Right: the picture moves to the top, and the link becomes `/p.png` (rule 1). That link started at
+  DOCS, and it's repaired so if DOCS is called `site`.
+- Seen: the picture moves and `docs/` is removed, but the link stays `/docs/p.png`, with no note.
+  A picture has no redirect, so it's broken on the site. Links to pages and PDFs that `docs/*`
+  carries to the top are left the same way.
+- The reverse fails too. DOCS is called `docs`, and holds `a.md`, `b.md`, and `index.md` with
+  `[a](/docs/a.md) [b](/docs/b.md)`. The outline puts `a.md` under `docs/` and `b.md` under `g/`.
+  NOTES.md says that the first link becomes relative. The second becomes `/docs/g/b.md`, but the
+  first is unchanged, though its page is now served at `/docs/docs/a.md`.
+- So does a relative link. Take `x/i.md` with `[a](../docs/a.md)`, and an outline that puts it and
+  `docs/a.md` at the top. The link should become `a.md`. It's unchanged, so it now leaves DOCS, and
+  only comes back in a checkout that's called `docs`.
+
+**2. A template in a link that leaves DOCS is ruined, unless it's written with `{{` or `{%`.**
+- Input: `a.md` with `[api](../apidocs/${project.version}/index.html)`, as on a Maven site. The
+  outline puts it under `g/`.
+- Right: `${project.version}` stays as it's written, whether or not the link gains a `../`.
+  README.md says that templates are never edited, and the link worked once it was filled in.
+- Seen: it becomes `../../apidocs/%24%7Bproject.version%7D/index.html`, which nothing will fill in.
+  The preview shows the line, with no note. `%VERSION%` becomes `%25VERSION%25`, and `{version}`
+  and `<%= v %>` are escaped too.
+
+**3. A page in UTF-16 with no byte-order mark isn't refused, and its links break.** This one is
+slight, since few editors save that.
+- Input: `b.md`, an outline that puts it under `g/`, and an `a.md` that holds `[b](b.md)` in
+  UTF-16LE or UTF-16BE, with no mark.
+- Right: the move is refused. NOTES.md says that a page in UTF-16 is.
+- Seen: `b.md` moves and the link is left broken. There's no note on it, not even the one for a page
+  that isn't UTF-8.
+
+### For the owner to decide
+I saw each of these. They follow README.md or NOTES.md, or neither rules them out, but they could
+hurt.
+
+- **Links to a folded index page miss its redirect while its folder is still there.** Fold
+  `guide/index.md` into `help.md`, add `/guide/index.md /help.md#q`, and keep `guide/setup.md`.
+  `[g](guide/)` is now taken for the bare folder, and `guide/*` under `k/` turns it into `k/`, with
+  no note. Had the folder been gone, it would have become `help.md#q`. Adding `/guide/ /help.md#q`
+  doesn't get it repaired either. Should the redirect win, or the link get a note?
+- **A private folder is opened up when it's carried.** `s/priv/` with mode 700 arrives as 755, so
+  anyone on the machine can read its files. NOTES.md says so, but the preview doesn't. A page that
+  moves away from the `.gitignore` that hid it gets no note either.
+- **A link to a folder stays `guide/` after `guide/README.md -> guide.md`.** The folder is removed,
+  so the link only works on a site that serves `guide.md` as `guide/`, and no longer on a disk or in
+  a repository's own viewer. It gets no note.
+- **Front matter in JSON is edited,** both between braces, as in Hugo, and after `---json`. Only
+  `---` and `+++` are known, which README.md doesn't say.
+- **`old/ -> new/` in the outline doesn't rename a folder, and isn't refused.** A page below it
+  moves to `old/ -> new/a.md`, in a folder called ` -> new`.
+- **These go out of date with no note:**
+  - A path that leaves DOCS, in an SVG that's placed or an HTML file that's carried.
+  - A moved picture's full web address on another page, since pictures get no redirects.
+  - An inner list's redirect to a used picture that moves.
+  - An inner list's redirect to `/g/`, meant for `g/README.md`, once a page moves to `g/index.md`.
+    It then leads to that other page.
