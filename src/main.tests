@@ -510,3 +510,30 @@ test "a contradiction, a missing page and an empty heading are refused" with sce
     expect docs_on_disk() == before
   })
 }
+
+test "an outline that still lists a folded page is refused" with scenarios {
+  (list, outline, line) = each(
+    (
+      "/misc/faq.md /support/faq.md\n/support/faq.md /help.md#common-questions\n",
+      "support/\n  misc/faq.md\n",
+      "2: misc/faq.md",
+    ),
+    ("/faq.md /help.md#common-questions\n", "help.md\nfaq.md\n", "2: faq.md"),
+    ("/faq.md /help.md#common-questions\n", "faq.md\nhelp.md\n", "1: faq.md"),
+    ("/faq.md /old.md#common-questions\n/old.md /help.md\n", "faq.md -> help.md\n", "1: faq.md"),
+  )
+  files: List<(Str, [u8])> = [
+    ("docs/help.md", help_page),
+    ("docs/redirects.txt", list),
+    ("outline", outline),
+  ]
+  with_files(files, () => {
+    before = docs_on_disk()
+    expect run_command(each("docs outline", "docs outline --apply")) == CommandResult {
+      exit_code: 1,
+      stderr: "docmove: outline line {line} was folded into help.md#common-questions: remove the line\n",
+    }
+
+    expect docs_on_disk() == before
+  })
+}
