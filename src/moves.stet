@@ -25,12 +25,19 @@ pub spec fn land_apart(moves: Moves, before: Tree) -> Bool {
   }
 }
 
+// An address stands for a whole page unless its redirect leads to one of the page's headings.
+pub spec fn name_whole_pages(entries: [Entry], earlier: Redirects) -> Bool {
+  every entry in entries { earlier.get(entry.from)?.heading is none }
+}
+
 // Returns these entries with their pages' present addresses. A page may be listed by an old
 // address, so an outline stays good once it has been applied.
 pub fn find_pages(entries: [Entry], before: Tree, earlier: Redirects) -> List<Entry> {
   claim if succeeds {
     every entry in result { before.is_page(entry.from) }
   }
+
+  claim if succeeds { name_whole_pages(entries, earlier) }
 
   var found = List<Entry>(), seen = Set<Address>(), problems = List<Text>()
   for entry in entries {

@@ -61,6 +61,13 @@ pub fn make(docs: Docs, outline_text: Str) -> Plan {
       and every picture, to in placed { result.moves.get(picture) == to }
   }
 
+  // No page moves because the outline names a redirect to one of its headings.
+  claim if succeeds {
+    last outline.parse returned written
+      and last redirects.read returned found
+      and moves.name_whole_pages(written.pages, found)
+  }
+
   // No page moves away from a redirect in an inner list.
   claim if succeeds {
     redirects.strands_none(docs.inner_lists, result.moves, docs.tree)

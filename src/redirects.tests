@@ -143,6 +143,14 @@ fn end_of_chain(from: Pick, hops: [(Pick, Hop)]) -> Destination? {
   destination_of(at, endings.last_where(ending => ending is not :bare) else Ending.bare)
 }
 
+fn list_of(hops: [(Pick, Hop)]) -> Text {
+  hops
+    .map(((from, hop)) => {
+      "# note\n{spell(picked(from))}\t{spell(picked(hop.to))}{hop.ending.written}\n"
+    })
+    .join("")
+}
+
 test "a list is read as its chains lead, and written with just the redirects given" (
   first_hops: [Hop?; 6],
   later_hops: [Hop?; 3],
@@ -159,11 +167,7 @@ test "a list is read as its chains lead, and written with just the redirects giv
   }
 
   pages = helpers.tree_of(odd_addresses[3..].map(path => path[..]))
-  list = hops
-    .map(((from, hop)) => {
-      "# note\n{spell(picked(from))}\t{spell(picked(hop.to))}{hop.ending.written}\n"
-    })
-    .join("")
+  list = list_of(hops)
   ends = hops.filter(hop => hop.0 < 3).map(((from, _)) => (from, end_of_chain(from, hops)))
   if ends.any(end => end.1 is none) {
     expect read(list, pages) fails Refusal { .. }
@@ -176,4 +180,25 @@ test "a list is read as its chains lead, and written with just the redirects giv
   expect read(written, pages) == later
   expect written.lines().count(line => line == "# note") == hops.size
   expect written.lines().size == hops.size + later.size
+}
+
+test "a line moves the page that its address leads to, unless there's a heading on the way" (
+  all_hops: [Hop; 6],
+) {
+  hops = List.filled_by(6, from => (Pick(from), all_hops[from]))
+  if hops.any(hop => end_of_chain(hop.0, hops) is none) { return }
+  list = list_of(hops)
+  before = docs_of(odd_addresses[3..].map(path => (path[..], "")) + [(file_name, list[..])])
+  for named, path in odd_addresses {
+    end = end_of_chain(named, hops) else panic("it has an end")
+    line = "{path} -> new.md"
+    if end.heading is some(heading) {
+      place = "{addresses.text(end.page)}#{heading}"
+      expect plan.make(before, line) fails Refusal {
+        problems: ["outline line 1: {path} was folded into {place}: remove the line"],
+      }
+    } else {
+      expect plan.make(before, line).moves == Map.of_pairs([(end.page, addresses.parse("new.md"))])
+    }
+  }
 }
