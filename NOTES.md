@@ -1,13 +1,7 @@
 # Notes
 
 ## Open questions about the spec
-- **What becomes of a link that works through a redirect to a heading?** The ticket doesn't say.
-  Such a link is rewritten to work without the redirect, so by rule 1 it's given that heading:
-  `faq.md` becomes `help.md#common-questions`. So does `faq.md#fees`, since a browser takes the
-  redirect's heading over the link's, as a chain does.
-- **Does an outline line that names a folded page mean the page that it was folded into?** It's
-  taken to, as the redirect counts as one to that page. So a leftover `faq.md` in the outline moves
-  all of `help.md` to that name, or is refused if `help.md` is listed too.
+None.
 
 ## Rules that must always hold
 1. Every link that worked before reaches the same file and heading afterward, or the same folder,
@@ -22,6 +16,7 @@
 8. A second run of an outline carries no file that the first one carried, unless pages traded
    places.
 9. A redirect to a page's heading keeps that heading, wherever the page moves.
+10. A page never moves because the outline names a redirect to one of its headings.
 
 ## Other rules
 - A page is a `.md` or `.markdown` file. It's read as CommonMark, with GitHub's tables and
@@ -99,9 +94,9 @@
   which wins. Each line that stays gets a note if its old address, read as a link with no redirects,
   reaches a page that this run moves there. That's so even if the line leads to that same page.
   Other carried files get no such note.
-- An outline may name a page by an old address, so applying it twice moves no more pages. The
-  exception is one that gives a page another's address, whose second run is refused. Pages that just
-  trade places may trade back on a second run.
+- An outline may name a page by an old address that leads to no heading, so applying it twice moves
+  no more pages. The exception is one that gives a page another's address, whose second run is
+  refused. Pages that just trade places may trade back on a second run.
 - After an interruption, `--apply` either finishes that move and stops, or undoes it and starts
   again. Until then a preview is refused, and so is any run on a folder above. A crash after the
   very last step leaves no trace, so the next run counts as a second one. One just before that

@@ -91,7 +91,10 @@ If you fold a page into another, its old address can lead to a heading there:
 The heading is kept as you wrote it wherever the page moves, and isn't checked against the page.
 When a chain of redirects is shortened, each line gets the last heading on its way. A link that
 still names `faq.md` is repaired to `help.md#common-questions`, even if it had a heading of its own.
-Take `faq.md` out of your outline, since it now stands for all of `help.md` there.
+
+Take `faq.md` out of your outline. A page's line is refused if it names an old address that leads to
+a heading, directly or along a chain. A redirect with no heading can't be told from a moved page's,
+so with `/faq.md /help.md`, a line for `faq.md` would move all of `help.md`.
 
 A `redirects.txt` in a folder inside DOCS is never edited. A move is refused if one of its
 redirects, read from that folder, leads to the page or the carried file, with or without a heading.
@@ -122,6 +125,8 @@ carrying out the plan on the disk are only tested.
   Reading the list, following its chains to the right page and heading without dropping a line,
   working out which pages are live, and writing the list are only tested. That the moved pages are
   among the live ones is checked on every run.
+- No page's line in the outline names an old address that leads to a heading. Following the chain
+  to that heading is only tested, and so is accepting the other old addresses.
 - A page doesn't move if an inner list, which is a `redirects.txt` in a folder inside DOCS, leads to
   it by its full name. Finding and reading those lists is only tested, and so are shorter names such
   as `/a`.

@@ -43,7 +43,10 @@ pub fn find_pages(entries: [Entry], before: Tree, earlier: Redirects) -> List<En
   for entry in entries {
     page = earlier.get(entry.from)?.page else entry.from
     name = addresses.text(page)
-    if not before.is_page(page) {
+    if earlier.get(entry.from)?.heading is some(heading) {
+      folded = "{addresses.text(entry.from)} was folded into {name}#{heading}"
+      problems.push("outline line {entry.line}: {folded}: remove the line")
+    } else if not before.is_page(page) {
       problems.push("outline line {entry.line}: there's no page {name}")
     } else if not seen.add(page) {
       problems.push("outline line {entry.line}: {name} is listed twice")

@@ -104,8 +104,12 @@ test "two lines from one address have to have the same heading, or none" {
   expect list_after(twice, "") == twice
 }
 
-test "a redirect to a heading counts as one to its page" {
-  expect plan_for("/old.md /a.md#b", "old.md -> a.md").moves.is_empty()
+test "a /* line may name a folded page's folder, and leaves the page that it was folded into" {
+  expect plan_for("/old/faq.md /a.md#b", "new/\n  old/*").moves.is_empty()
+}
+
+test "a redirect to a heading counts as one to its page, except in the outline" {
+  expect plan_for("/old.md /a.md#b", "old.md -> a.md") fails Refusal { .. }
   expect list_after("/old.md /a.md#b\n", "a.md -> old.md") == "/a.md /old.md\n"
   expect destinations_in("/x /a.md#b\n/y /b.md#", ["v"]) == [addresses.parse("v/a.md")]
 }
