@@ -537,3 +537,71 @@ test "an outline that still lists a folded page is refused" with scenarios {
     expect docs_on_disk() == before
   })
 }
+
+test "links are repaired out of a folder that has DOCS's own name" with scenarios {
+  files: List<(Str, [u8])> = [
+    ("docs/docs/a.md", "# Top\n"),
+    ("docs/docs/manual.pdf", "manual\n"),
+    ("docs/docs/p.png", "picture\n"),
+    ("docs/index.md", "![p](/docs/p.png)\n[a](/docs/a.md#top)\n[m](/docs/manual.pdf)\n"),
+    ("docs/x/i.md", "[a](../docs/a.md)\n"),
+    ("outline", "index.md\nx/i.md\ndocs/*\n"),
+  ]
+  with_files(files, () => {
+    expect run_command("docs outline --apply").stdout == """
+      move docs/a.md -> a.md
+      move docs/manual.pdf -> manual.pdf
+      move docs/p.png -> p.png
+      edit index.md
+          1 - ![p](/docs/p.png)
+          1 + ![p](/p.png)
+          2 - [a](/docs/a.md#top)
+          2 + [a](/a.md#top)
+          3 - [m](/docs/manual.pdf)
+          3 + [m](/manual.pdf)
+      move x/i.md -> i.md
+          1 - [a](../docs/a.md)
+          1 + [a](a.md)
+      remove docs/
+      remove x/
+      edit redirects.txt
+            + /x/i.md /i.md
+            + /docs/a.md /a.md
+      4 files to move, 3 to edit.
+      Done.
+
+      """
+  })
+}
+
+test "a link from above DOCS follows its page into a folder that has DOCS's name" with scenarios {
+  files: List<(Str, [u8])> = [
+    ("docs/a.md", "# A\n"),
+    ("docs/b.md", "# B\n"),
+    ("docs/c.md", "# C\n"),
+    (
+      "docs/index.md",
+      "[a](/docs/a.md)\n[b](/docs/b.md)\n[c](/docs/c.md)\n[d](../docs/c.md)\n[e](/a.md)\n",
+    ),
+    ("outline", "index.md\nc.md\ndocs/\n  a.md\ng/\n  b.md\n"),
+  ]
+  with_files(files, () => {
+    expect run_command("docs outline").stdout == """
+      move a.md -> docs/a.md
+      move b.md -> g/b.md
+      edit index.md
+          1 - [a](/docs/a.md)
+          1 + [a](/docs/docs/a.md)
+          2 - [b](/docs/b.md)
+          2 + [b](/docs/g/b.md)
+          5 - [e](/a.md)
+          5 + [e](/docs/a.md)
+      edit redirects.txt
+            + /a.md /docs/a.md
+            + /b.md /g/b.md
+      2 files to move, 2 to edit.
+      Nothing was changed. To do this, add --apply.
+
+      """
+  })
+}

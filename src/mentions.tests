@@ -85,3 +85,9 @@ test "a carried file of any kind is noted where its path goes stale, even by a b
     "old/site.yml:3: /old/run.sh will be out of date, but isn't a link",
   ]
 }
+
+test "a path is noted if it would only work from another folder than it started at" {
+  (from, outline) = each(("docs/a.md", "docs/a.md"), ("a.md", "docs/\n  a.md"))
+  expect plan.make(docs_of([(from, ""), ("site.yml", "- /docs/a.md")]), outline).notes
+    == ["site.yml:1: /docs/a.md will be out of date, but isn't a link"]
+}
