@@ -10,6 +10,9 @@ pub data Browser {
 
 const home = "/here/docs/"
 
+// Where a link that begins with / may start, the likeliest first.
+const tops: List<Text> = ["/here/docs", "/here", ""]
+
 pub fn is_page(path: Str) -> Bool { path.ends_with(".md") or path.ends_with(".markdown") }
 
 // This has a / at its end, unless it's the top.
@@ -46,9 +49,7 @@ fn simplified(absolute: Str) -> Text {
 pub fn places_named(page: Str, link: Str) -> List<Text> {
   path = decoded(link)
   if not path.starts_with("/") { return [simplified("{home}{folder_of(page)}{path}")] }
-  ["/here/docs", "/here", ""]
-    .map(top => simplified("{top}{path}"))
-    .filter(place => not place.starts_with("/"))
+  tops.map(top => simplified("{top}{path}")).filter(place => not place.starts_with("/"))
 }
 
 fn indexes_in(folder: Str) -> List<Text> {
@@ -92,18 +93,49 @@ pub fn Browser.heading_given(self, page: Str, link: Str) -> Text? {
   (try @opened(page, link)).cut('#').1
 }
 
+// Returns how many folders above DOCS a link that works starts, or climbs to.
+pub fn Browser.height_of(self, page: Str, link: Str) -> Int {
+  if link.starts_with("/") {
+    return tops.find_where(top => {
+      place = simplified("{top}{decoded(link)}")
+      not place.starts_with("/") and @opened_at(place, link) is not none
+    }) else panic("it works")
+  }
+
+  var height = -page.count("/"), highest = 0
+  for name in link.split('/') {
+    if name == ".." { height += 1 } else if name is not "" | "." { height -= 1 }
+    highest = max(highest, height)
+  }
+
+  highest
+}
+
+// Says whether a link needs no more of the names above DOCS than one of this height did. A site has
+// one top, so a link that begins with / has to start at the very same folder.
+pub fn Browser.keeps_height(self, page: Str, link: Str, height: Int) -> Bool {
+  now = @height_of(page, link)
+  if link.starts_with("/") { now == height } else { now <= height }
+}
+
 fn Browser.opened(self, page: Str, link: Str) -> Text? {
   for place in places_named(page, link) {
-    if @found_at(place, link) is some(found) { return found }
-    for file in files_meant_by(place) {
-      if @redirects.get(file) is some(to) { return to }
-    }
+    if @opened_at(place, link) is some(found) { return found }
+  }
 
-    for file in files_meant_by(place) {
-      alike = (@files + @folders).filter(other => other.lower_ascii() == file.lower_ascii())
-      if @ignores_case and alike is [only] and (file == place or @files.has(only)) {
-        return @found_at(only, link)
-      }
+  none
+}
+
+fn Browser.opened_at(self, place: Str, link: Str) -> Text? {
+  if @found_at(place, link) is some(found) { return found }
+  for file in files_meant_by(place) {
+    if @redirects.get(file) is some(to) { return to }
+  }
+
+  for file in files_meant_by(place) {
+    alike = (@files + @folders).filter(other => other.lower_ascii() == file.lower_ascii())
+    if @ignores_case and alike is [only] and (file == place or @files.has(only)) {
+      return @found_at(only, link)
     }
   }
 

@@ -1,3 +1,5 @@
+import ./addresses
+import ./browser { Browser, folders_above }
 import ./helpers { docs_of }
 import ./problems { Refusal }
 
@@ -50,4 +52,42 @@ test "a link keeps its folder when a page of that name arrives" {
   before = docs_of([("a.md", "[s](s) [s](s/) [s](/s/#x)"), ("b.md", ""), ("s/run.sh", "")])
   expect make(before, "b.md -> s.md").rewrites.get(["a.md"])?.utf8_lossy()
     == "[s](s/) [s](s/) [s](s/#x)"
+}
+
+const namesakes: List<Text> = ["", "x/", "docs/", "docs/docs/", "here/docs/"]
+
+fn line_for(file: Str, to: Str) -> Text {
+  if to.is_empty() { "{file}\n" } else { "{to}\n  {file}\n" }
+}
+
+fn browser_of(files: List<Text>) -> Browser {
+  Browser { files, folders: files.flat_map(file => folders_above(file)) }
+}
+
+// Returns what becomes of a link on this page, if DOCS is in /here and has this name.
+fn link_after(link: Str, page: Str, file: Str, outline: Str, name: Str) -> Text {
+  var before = docs_of([(page, "[a]: {link}"), (file, "")])
+  before.tree.home = ["here", name]
+  text = make(before, outline).rewrites.get(addresses.parse(page)) else return link
+  text.utf8_lossy().trim_prefix("[a]: ")
+}
+
+test "a link works from where it started, whatever DOCS and its folders are called" {
+  (page_from, page_to) = (namesakes[each(0..3)], namesakes[each(0..3)])
+  (from, to) = (namesakes[each(0..namesakes.size)], namesakes[each(0..namesakes.size)])
+  (page, file) = ("{page_from}i.md", "{from}a.md")
+  outline = line_for(page, page_to) + line_for(file, to)
+  up = "../".repeat(page.count("/"))
+  new_site = browser_of(["{page_to}i.md", "{to}a.md"])
+  for start in ["{up}", "/", "/docs/", "/here/docs/", "{up}../docs/", "{up}../../here/docs/"] {
+    for link in ["{start}{from}a.md", "{start}{from}a"] {
+      height = browser_of([page, file]).height_of(page, link)
+      repaired = link_after(link, page, file, outline, "docs")
+      expect new_site.reached("{page_to}i.md", repaired) == "{to}a.md"
+      expect new_site.keeps_height("{page_to}i.md", repaired, height)
+      if height == 0 {
+        expect repaired == link_after(link, page, file, outline, "site")
+      }
+    }
+  }
 }

@@ -56,10 +56,13 @@ fn check_links(before: Sprawl, after: Snapshot, paths: Map<Text, Text>) {
       wanted = paths.get(place) else new_site.index_of(folder) else folder
       expect new_site.reached(page, link) == wanted and forgiving.reached(page, link) == wanted
       expect forgiving.heading_given(page, link) is none
+      height = old_site.height_of(file.path, old_link)
+      expect new_site.keeps_height(page, link, height)
       expect link == old_link
         or new_site.reached(page, old_link) != wanted
         or forgiving.reached(page, old_link) != wanted
         or forgiving.heading_given(page, old_link) is not none
+        or not new_site.keeps_height(page, old_link, height)
       if link != old_link and paths.has(place) and link.ends_with("/") {
         expect not browser.places_named(page, link).has(wanted)  // A disk won't take `a.md/`.
       }
