@@ -1,11 +1,16 @@
 # Notes
 
 ## Open questions about the spec
-None.
+- **Should a link from above DOCS become relative if a redirect to its own page would take it?**
+  It doesn't, since it still works from above, and the ticket makes no more links relative. But the
+  next run then takes it to start at DOCS. In a DOCS called `docs`, moving `docs/a.md` to the top
+  turns `/docs/docs/a.md` into `/docs/a.md`, and adds a redirect from that address. A second run
+  makes it `/a.md`, which is broken on a site that's served from above. Making it `a.md` in the
+  first run would avoid that.
 
 ## Rules that must always hold
 1. Every link that worked before reaches the same file and heading afterward, or the same folder,
-   wherever that went.
+   wherever that went, and whatever DOCS is called.
 2. Text outside link targets, including code samples, stays byte for byte the same.
 3. Every redirect reaches a live page in one hop, and no old address is forgotten. In every list
    inside DOCS, a redirect that reached a live page still does.
@@ -66,9 +71,12 @@ None.
   it's on its folder's index page. There `../b/` means `b.md` even beside a folder `b/`. If it then
   reaches a page or a picture, and that or the link's own page moves, it gets a note. One that
   reaches any other file, such as a carried PDF, gets none.
-- A link that begins with `/` starts at DOCS, or failing that at a folder above it. One such as
-  `/docs/a.md` becomes relative if it would otherwise reach a `docs/a.md` inside DOCS, or a redirect
-  from there.
+- A link that begins with `/` starts at DOCS, even if it needs a redirect there, or failing that at
+  a folder above it. It has to go on working from the same folder. One such as `/docs/a.md` that
+  started above becomes relative if it would otherwise reach a `docs/a.md` inside DOCS, or a
+  redirect from there to another page or to a heading.
+- A relative link is repaired if it would have to climb further out of DOCS than it did, even if it
+  would come back to the right file. A path that isn't a link gets its note by the same two rules.
 - A folder has just one index page: the first of `index.md`, `_index.md`, `README.md` and
   `readme.md`. So links on a `README.md` beside an `index.md` can get the note on a published
   address.

@@ -60,7 +60,9 @@ leads from inside its folder. So remove a line whose folder had no pages.
 ## Links
 It repairs inline links, pictures, `[label]: target` definitions, and HTML's `href`, `src`,
 `srcset`, `poster` and `data`. A link may name a page as `a.md`, `a`, `a.html` or `/guide/a.md`, or
-an index page by its folder, and keeps that style where it can.
+an index page by its folder, and keeps that style where it can. One that begins with `/` starts at
+DOCS, or failing that at a folder above, as `/docs/guide/a.md` does. It goes on working from there,
+or becomes relative.
 
 A relative link that ends with `/`, such as `examples/`, means the folder if there is one and it has
 no index page. `examples` and `/examples/` mean `examples.md` if that's there too. If your site
@@ -143,6 +145,8 @@ Only tested:
 - Working out what a link reaches. Every form of link is compared with a plain model, including
   those that work through a redirect or in another case, and those that leave DOCS. So is the
   heading that a redirect gives a link.
+- That a link goes on working from the folder that it started at, and that one that never left DOCS
+  is repaired the same way whatever DOCS is called.
 - That an outline is refused for a clash of names only when there is one.
 - Which files a `/*` line carries and where to, and which links to folders follow. These are
   compared with a plain model on generated outlines, which are also run twice to see that no file

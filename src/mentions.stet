@@ -3,7 +3,7 @@
 // another format.
 import ./addresses { Address, Route, folder_of, name_of }
 import ./moves { Moves, address_after }
-import ./site { Site }
+import ./site { Reach, Site }
 import ./spans { Span }
 import ./targets { Target }
 import ./tree
@@ -59,8 +59,9 @@ fn Search.goes_stale(self, path: Str, file: Address) -> Bool {
 
   target = targets.read(path, :markdown) else return false
   at_top: Address = [name_of(file)]
-  named = @file_named(file, target)
-    else return @file_named(at_top, target) is some(from_top) and @moved.has(from_top)
+  reach = @file_reached(file, target)
+    else return @file_reached(at_top, target) is some(from_top) and @moved.has(from_top.place.names)
+  named = reach.place.names
 
   // In a page, a bare name such as README.md is often just a word, so it only counts if that moves.
   if is_bare and kind is not :picture and @before.tree.is_page(file) and not @moved.has(named) {
@@ -68,15 +69,15 @@ fn Search.goes_stale(self, path: Str, file: Address) -> Bool {
   }
 
   place = Route { names: address_after(@moved, named) }
-  not @after.leads_to(address_after(@moved, file), target, place)
+  not @after.leads_to(address_after(@moved, file), target, Reach { ..reach, place })
 }
 
 // Too many words look like a path with no extension, or like one that only nearly works.
-fn Search.file_named(self, file: Address, target: Target) -> Address? {
+fn Search.file_reached(self, file: Address, target: Target) -> Reach? {
   reach = try @before.reach(file, target)
   is_file = reach.place.ups == 0
     and @before.tree.entries.get(reach.place.names) is some(kind)
     and kind is not :folder
-  is_exact = reach.form is :full | :as_html and @before.leads_to(file, target, reach.place)
-  if is_file and is_exact { reach.place.names } else { none }
+  is_exact = reach.form is :full | :as_html and @before.leads_to(file, target, reach)
+  if is_file and is_exact { reach } else { none }
 }

@@ -1,5 +1,5 @@
 // A page's links, and how they're repaired when files move.
-import ./addresses { Address, Route }
+import ./addresses { Address }
 import ./edits { Edit }
 import ./markdown/links
 import ./moves { Moves }
@@ -45,8 +45,12 @@ pub fn Page.places_reached(self) -> Set<Address> {
   places
 }
 
-fn place_after(moved: Moves, place: Route) -> Route {
-  if place.ups > 0 { place } else { Route { names: moves.address_after(moved, place.names) } }
+fn reach_after(moved: Moves, take reach: Reach) -> Reach {
+  if reach.place.ups == 0 {
+    reach.place.names = moves.address_after(moved, reach.place.names)
+  }
+
+  reach
 }
 
 // Returns the page's new text. A link that still works is left as it's written. `moved` also has
@@ -59,8 +63,8 @@ pub fn Page.repaired(self, moved: Moves, after: Site) -> List<u8> {
   var changes = List<Edit>()
   for PageLink { link, status } in @links {
     :working(target, reach) = status else continue
-    wanted = Reach { ..copy reach, place: place_after(moved, reach.place) }
-    if not after.leads_to(address, target, wanted.place) {
+    wanted = reach_after(moved, reach)
+    if not after.leads_to(address, target, wanted) {
       changes.push(Edit {
         span: Span { start: link.span.start, end: link.span.start + target.path_size },
         replacement: encoded(after.path_to(address, wanted, target), is_utf8),
@@ -107,7 +111,7 @@ fn Page.is_repaired_by(self, text: [u8], moved: Moves, after: Site) -> Bool {
     :working(target, reach) = status else continue
     span = new_links[index].span
     new_target = targets.read(span.of(text), new_links[index].syntax) else return false
-    if not after.leads_to(address, new_target, place_after(moved, reach.place)) { return false }
+    if not after.leads_to(address, new_target, reach_after(moved, reach)) { return false }
     if @text[old_at..link.span.start] != text[new_at..span.start] { return false }
     old_at = link.span.start + target.path_size
     new_at = span.start + new_target.path_size

@@ -33,6 +33,13 @@ test "a link from above the top becomes relative if a redirect would give it a h
   expect make(before, "x.md -> a.md").rewrites.get(["b.md"])?.utf8_lossy() == "[x](a.md)"
 }
 
+test "a link that works from the top through a redirect started there, whatever DOCS is called" {
+  var before =
+    docs_of([("a.md", ""), ("b.md", "[a](/docs/a.md)"), ("redirects.txt", "/docs/a.md /a.md")])
+  before.tree.home = [each("docs", "site")]
+  expect make(before, "").rewrites.get(["b.md"])?.utf8_lossy() == "[a](/a.md)"
+}
+
 test "a folder can change its case only if nothing stays in it" {
   before = docs_of([("guide/a.md", ""), ("guide/b.md", "")])
   expect make(before, "Guide/\n  guide/a.md\n  guide/b.md").moves.size == 2

@@ -14,7 +14,7 @@ pub type Form = full | without_extension | as_html | as_folder
 pub data Reach {
   place: Route,  // from the top
   form: Form = :full,
-  mount: Address = [],    // what comes before the top in a path such as /docs/a.md
+  mount: Address = [],    // what comes before the top in /docs/a.md or ../docs/a.md
   heading: Text? = none,  // from a redirect on the way, which overrides the link's own
 }
 
@@ -61,27 +61,39 @@ pub fn Site.reach_if_published(self, page: Address, target: Target) -> Address? 
   if tree.kind_of_file(name_of(place.names)) is :page | :picture { place.names } else { none }
 }
 
-// Unlike `reach`, this forgives nothing. Nor may forgiving the link take it somewhere else,
-// even to another heading.
-pub fn Site.leads_to(self, page: Address, target: Target, place: Route) -> Bool {
+// Unlike `reach`, this forgives nothing, and the link has to work from where the wanted one
+// started. Nor may a likelier reading take it somewhere else, even to another heading.
+pub fn Site.leads_to(self, page: Address, target: Target, wanted: Reach) -> Bool {
   prefers_folder = target.prefers_folder()
   for named in @places_named(page, target) {
-    if named.place == place { return prefers_folder or not @is_folder_behind_page(place) }
-    if @look_up(named.place, prefers_folder) is some(found) { return found.place == place }
-    if @forgiven(named.place.names, prefers_folder) is some(found)
-        and (found.place != place or found.heading is not none) {
-      return false
+    if keeps_mount(target, named.mount, wanted.mount) {
+      if named.place == wanted.place {
+        return prefers_folder or not @is_folder_behind_page(wanted.place)
+      }
+
+      return @look_up(named.place, prefers_folder)?.place == wanted.place
     }
+
+    found = @look_up(named.place, prefers_folder)
+      else @forgiven(named.place.names, prefers_folder)
+      else continue
+    if found.place != wanted.place or found.heading is not none { return false }
   }
 
   false
+}
+
+// A site has one top, so a path that begins with / has to start at the same folder as it did. A
+// relative one just mustn't come to rely on more of the names above the documentation.
+fn keeps_mount(target: Target, mount: Address, earlier: Address) -> Bool {
+  if target.is_from_top { mount == earlier } else { mount.size <= earlier.size }
 }
 
 // Returns a path for a link on this page, in the form that `wanted` gives if that reaches it.
 pub fn Site.path_to(self, page: Address, wanted: Reach, style: Target) -> Text {
   if shortened(wanted) is some(names) {
     path = spell(page, Reach { ..wanted, place: Route { names } }, style)
-    if @is_path_to(page, path, wanted.place) { return path }
+    if @is_path_to(page, path, wanted) { return path }
   }
 
   if @is_folder_behind_page(wanted.place) {
@@ -91,7 +103,7 @@ pub fn Site.path_to(self, page: Address, wanted: Reach, style: Target) -> Text {
   is_file = wanted.place.ups == 0 and @tree.is_file(wanted.place.names)
   in_full = Target { ..style, ends_with_slash: style.ends_with_slash and not is_file }
   path = spell(page, wanted, in_full)
-  if wanted.mount.is_empty() or @is_path_to(page, path, wanted.place) { return path }
+  if wanted.mount.is_empty() or @is_path_to(page, path, wanted) { return path }
 
   // /docs/a.md could now mean docs/a.md inside the documentation. A relative path means one thing.
   spell(page, wanted, Target { ..in_full, is_from_top: false })
@@ -103,8 +115,8 @@ fn Site.is_folder_behind_page(self, place: Route) -> Bool {
   @tree.is_folder(place.names) and @look_up(place)?.form is some(:without_extension | :as_html)
 }
 
-fn Site.is_path_to(self, page: Address, path: Str, place: Route) -> Bool {
-  targets.read(path, :markdown) is some(target) and @leads_to(page, target, place)
+fn Site.is_path_to(self, page: Address, path: Str, wanted: Reach) -> Bool {
+  targets.read(path, :markdown) is some(target) and @leads_to(page, target, wanted)
 }
 
 fn spell(page: Address, wanted: Reach, style: Target) -> Text {
@@ -130,7 +142,9 @@ fn with_name(file: Address, name: Str) -> Address { folder_of(file) + ["{name}"]
 // A path that begins with / may start at the top of the documentation, or at a folder above it.
 fn Site.places_named(self, page: Address, target: Target) -> List<Reach> {
   if not target.is_from_top {
-    return [Reach { place: @tree.without_detour(addresses.follow(folder_of(page), target.route)) }]
+    followed = addresses.follow(folder_of(page), target.route)
+    place = @tree.without_detour(followed)
+    return [Reach { place, mount: followed.names[..followed.ups - place.ups] }]
   }
 
   var places = List<Reach>()
