@@ -605,3 +605,43 @@ test "a link from above DOCS follows its page into a folder that has DOCS's name
       """
   })
 }
+
+test "a link that leaves DOCS only gains or loses ../" with scenarios {
+  page = """
+    [api](../apidocs/$\{project.version}/index.html#top)
+    [old](../%VERSION%/x.html)
+    [menu](../caf%c3%a9/a,b.pdf)
+    [site](../\{\{v}}/x.html)
+
+    See <a href="../<%= v %>/x.html">this</a>.
+
+    """
+  files: List<(Str, [u8])> = [
+    ("docs/a.md", page),
+    ("docs/k/b.md", `[v](../../{version}/)`),
+    ("outline", "k/b.md\ng/\n  a.md\n"),
+  ]
+  with_files(files, () => {
+    expect run_command("docs outline").stdout == """
+      move a.md -> g/a.md
+          1 - [api](../apidocs/$\{project.version}/index.html#top)
+          1 + [api](../../apidocs/$\{project.version}/index.html#top)
+          2 - [old](../%VERSION%/x.html)
+          2 + [old](../../%VERSION%/x.html)
+          3 - [menu](../caf%c3%a9/a,b.pdf)
+          3 + [menu](../../caf%c3%a9/a,b.pdf)
+          6 - See <a href="../<%= v %>/x.html">this</a>.
+          6 + See <a href="../../<%= v %>/x.html">this</a>.
+      move k/b.md -> b.md
+          1 - [v](../../\{version}/)
+          1 + [v](../\{version}/)
+      remove k/
+      edit redirects.txt
+            + /k/b.md /b.md
+            + /a.md /g/a.md
+      2 files to move, 3 to edit.
+      Nothing was changed. To do this, add --apply.
+
+      """
+  })
+}
