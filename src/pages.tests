@@ -119,3 +119,49 @@ test "a heading isn't added where it would read as part of the query" {
   page = page_of("<a href='faq.md?a&'>", heading: "65-plus")
   expect page.repaired(example_moves(), site_after()) fails Refusal { .. }
 }
+
+// Templates, escapes that are needed or not, and steps that a tidier path would leave out.
+const unseen_pieces: List<Text> = [
+  `${a.b}`,
+  `{v}`,
+  "%V%",
+  "%= v %",
+  "%c3%a9",
+  "%41",
+  "%2F",
+  "%",
+  "é",
+  "&amp;",
+  "&#65;",
+  `\_`,
+  "(a)",
+  "'",
+  ",",
+  " a",
+  ":",
+  "/",
+  "//",
+  "/./",
+  "/a/../",
+  "/repo/",
+  "?a=/",
+  "#a/",
+]
+
+// Each way out of sight is given from the top of DOCS, where `shared` is a symbolic link.
+test "the names that can't be seen stay as they're written" (choices: List<u8>, is_utf8: Bool) {
+  (way_out, first) = each(("../", "s"), ("../../", "repo/s"), ("../", "s/../t"), ("shared/", "s"))
+  (start, end) = each(("[a](<", ">)"), ("<a href=\"", "\">"))
+  pieces = choices.map(choice => unseen_pieces[Int(choice) % unseen_pieces.size])
+  var unseen = concat([first, pieces.join("")])
+  if not is_utf8 { unseen.push(0xe9) }
+  for (from, to) in [("a.md", "x/y/a.md"), ("x/a.md", "y/z/a.md"), ("x/y/a.md", "x/a.md")] {
+    var before = tree_of([from]), after = tree_of([to])
+    before.add(["shared"], :opaque)
+    after.add(["shared"], :opaque)
+    text = concat([start, "../".repeat(from.count("/")), way_out, unseen, end])
+    expect read(parse(from), text, Site(before))
+        .repaired(Map.of_pairs([(parse(from), parse(to))]), Site(after))
+      == concat([start, "../".repeat(to.count("/")), way_out, unseen, end])
+  }
+}
