@@ -22,6 +22,7 @@
    places.
 9. A redirect to a page's heading keeps that heading, wherever the page moves.
 10. A page never moves because the outline names a redirect to one of its headings.
+11. The names outside DOCS in a link that leads there stay byte for byte the same.
 
 ## Other rules
 - A page is a `.md` or `.markdown` file. It's read as CommonMark, with GitHub's tables and
@@ -57,7 +58,10 @@
 - A broken link doesn't stop a move, and isn't a use of a picture. If the next run would read it as
   reaching a file in DOCS, even through a redirect or in another case, its note gives that file's
   address after the move. That comes after any note on a published address.
-- A link that leads out of DOCS is taken to work, and goes on naming the same place.
+- A link that leads out of DOCS is taken to work, and goes on naming the same place. So is one that
+  goes on behind a symbolic link, `.git` or `node_modules`. From its first name that can't be seen,
+  a relative one is kept as it's written, with any needless steps. One that ends up back in sight,
+  as `../docs/a.md` does, is repaired like any other.
 - A link such as `a` reaches the first of these that exists: the file `a`, the index page of `a/`,
   `a.md`, `a.markdown`, or the folder `a/`. For a relative one that ends with `/`, the folder comes
   before `a.md`.

@@ -74,6 +74,9 @@ that serves `a.md` as `a/`, isn't repaired to follow `b.md`. If it reaches no fi
 you get a note to check it when either page moves. If it happens to reach something in DOCS as it's
 written, it's taken to mean that, and you get no such note.
 
+A link that leads out of DOCS only has its way out repaired. The names beyond stay exactly as they're
+written, so `../api/${version}/` just gains a `../` when its page moves down a folder.
+
 Code, front matter, templates such as `{{ site.baseurl }}/a.html` and files that aren't Markdown are
 never edited. The preview has a note for the paths that it finds going out of date there, and for
 each link that was already broken, with any file that it will come to reach. It only finds paths
@@ -136,8 +139,9 @@ carrying out the plan on the disk are only tested.
 
 Checked on every run, before anything is written: each page's new text is parsed again. Every link
 that worked must reach the same file and heading, or folder, and every other byte must be the same.
-Otherwise the move is refused. This check uses the same parser, lookup and escaping of a redirect's
-heading as the repair, so it can't see a mistake in those.
+So must the names in a link that leads out of DOCS. Otherwise the move is refused. This check uses
+the same parser, lookup, way of finding those names and escaping of a redirect's heading as the
+repair, so it can't see a mistake in those.
 
 Only tested:
 - Telling links from code. That's tried on generated pages of nested blocks whose links are known,
@@ -147,6 +151,7 @@ Only tested:
   heading that a redirect gives a link.
 - That a link goes on working from the folder that it started at, and that one that never left DOCS
   is repaired the same way whatever DOCS is called.
+- Finding the names in a link that are outside DOCS, on generated templates and escapes.
 - That an outline is refused for a clash of names only when there is one.
 - Which files a `/*` line carries and where to, and which links to folders follow. These are
   compared with a plain model on generated outlines, which are also run twice to see that no file

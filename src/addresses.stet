@@ -58,15 +58,16 @@ pub fn is_within(address: [Text], folder: [Text]) -> Bool {
 // Reads the names of a relative path as a browser does, so `a/../b` is `b` even if there's no `a`.
 pub fn Route.of_names(names: [Text]) -> Route {
   var route = Route { names: [] }
-  for name in names {
-    match name {
-      "" | "." => {}
-      ".." => if route.names.pop() is none { route.ups += 1 }
-      else => route.names.push(name)
-    }
-  }
-
+  for name in names { route.step(name) }
   route
+}
+
+pub fn Route.step(edit self, name: Str) {
+  match name {
+    "" | "." => {}
+    ".." => if @names.pop() is none { @ups += 1 }
+    else => @names.push(name)
+  }
 }
 
 // Returns the place that a route from this folder reaches, as a route from the top.

@@ -27,7 +27,7 @@ pub fn on_page(page: Page, in_outline: Set<Address>, search: Search) -> List<Tex
 
 fn on_links(page: Page, search: Search) -> List<Text> {
   var notes = List<Text>(), line = 1, at: Size = 0
-  for PageLink { link, status } in page.links {
+  for PageLink { link, status, .. } in page.links {
     for remark in remarks_on(page.address, status, search) {
       line += spans.split_lines(page.text[at..link.span.start]).size - 1
       at = link.span.start

@@ -4,7 +4,7 @@ import ./edits { Edit }
 import ./markdown/links
 import ./moves { Moves }
 import ./problems { refusal }
-import ./site { Reach, Site }
+import ./site { Exit, Reach, Site }
 import ./spans { Link, Span }
 import ./targets { Target }
 
@@ -13,7 +13,8 @@ const ascii = ascii_set_where(c => c < 128)
 
 pub type Status = not_a_path | broken(Target) | working(Target, Reach)
 
-pub data PageLink { link: Link, status: Status }
+// From its exit on, a link is kept as it's written, since a name there may be a template.
+pub data PageLink { link: Link, status: Status, exit: Exit? = none }
 
 pub data Page { address: Address, text: List<u8>, links: List<PageLink> }
 
@@ -27,7 +28,13 @@ pub fn read(address: Address, text: [u8], before: Site) -> Page {
     target = targets.read(link.span.of(text), link.syntax)
       else return PageLink { link, status: :not_a_path }
     reach = before.reach(address, target) else return PageLink { link, status: :broken(target) }
-    PageLink { link, status: :working(target, reach) }
+    exit = if before.is_out_of_sight(reach.place) and not target.is_from_top {
+      before.exit_of(address, targets.steps(link.span.of(text), link.syntax))
+    } else {
+      none
+    }
+
+    PageLink { link, status: :working(target, reach), exit }
   })
 
   Page { address, text, links: page_links }
@@ -61,13 +68,15 @@ pub fn Page.repaired(self, moved: Moves, after: Site) -> List<u8> {
   address = moves.address_after(moved, @address)
   is_utf8 = @text.utf8() is not none
   var changes = List<Edit>()
-  for PageLink { link, status } in @links {
+  for PageLink { link, status, exit } in @links {
     :working(target, reach) = status else continue
     wanted = reach_after(moved, reach)
     if not after.leads_to(address, target, wanted) {
+      path = exit?.path_from(address, target) else after.path_to(address, wanted, target)
+      size = exit?.offset else target.path_size
       changes.push(Edit {
-        span: Span { start: link.span.start, end: link.span.start + target.path_size },
-        replacement: encoded(after.path_to(address, wanted, target), is_utf8),
+        span: Span { start: link.span.start, end: link.span.start + size },
+        replacement: encoded(path, is_utf8),
       })
     }
 
@@ -98,8 +107,8 @@ fn heading_span(page: [u8], link: Link) -> Span {
 }
 
 // Reads the new text from scratch. It must have the same links, each working one must reach the
-// same file and heading, and every byte must be the same apart from those links' paths and the
-// headings that redirects gave them.
+// same file and heading, and every byte must be the same apart from those links' paths up to
+// their exits, and the headings that redirects gave them.
 fn Page.is_repaired_by(self, text: [u8], moved: Moves, after: Site) -> Bool {
   address = moves.address_after(moved, @address)
   is_utf8 = @text.utf8() is not none
@@ -107,7 +116,7 @@ fn Page.is_repaired_by(self, text: [u8], moved: Moves, after: Site) -> Bool {
   if new_links.size != @links.size { return false }
 
   var old_at: Size = 0, new_at: Size = 0
-  for index, PageLink { link, status } in @links {
+  for index, PageLink { link, status, exit } in @links {
     :working(target, reach) = status else continue
     span = new_links[index].span
     new_target = targets.read(span.of(text), new_links[index].syntax) else return false
@@ -115,6 +124,12 @@ fn Page.is_repaired_by(self, text: [u8], moved: Moves, after: Site) -> Bool {
     if @text[old_at..link.span.start] != text[new_at..span.start] { return false }
     old_at = link.span.start + target.path_size
     new_at = span.start + new_target.path_size
+    if exit is some(Exit { offset, .. }) {
+      if not text[span.start..new_at].ends_with(@text[link.span.start + offset..old_at]) {
+        return false
+      }
+    }
+
     if reach.heading is some(heading) {
       own = heading_span(@text, link)
       if own.of(@text).find_in(spans.line_breaks) is not none { return false }  // It would be lost.

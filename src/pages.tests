@@ -68,9 +68,18 @@ test "the check rejects a wrong page, a wrong heading and any other change" {
 }
 
 test "a rewrite that would change how the page reads is refused" {
-  expect repair("[a](../a(b#c))") fails Refusal {
+  page = read(["a.md"], "[a](a(b#c))", Site(tree_of(["a.md", "a(b"])))
+  expect page.repaired(example_moves(), Site(tree_of(["x/a.md", "a(b"]))) fails Refusal {
     problems: ["a.md has a link that can't be rewritten safely"],
   }
+}
+
+test "a link out of DOCS keeps its odd names, and the check rejects another spelling" {
+  expect repair("[a](../a(b#c))") == "[a](../../a(b#c))"
+  expect repair("[a](./n/../../a,b) [b](..) [c](../../docs/)")
+    == "[a](../../a,b) [b](../../) [c](../../../docs/)"
+  expect not page_of("[a](../a,b)")
+    .is_repaired_by("[a](../../a%2Cb)", example_moves(), site_after())
 }
 
 test "a link that worked through a redirect gets its heading, in place of its own" {

@@ -1,7 +1,7 @@
 // Works out what a link reaches, and how to write a link that reaches something.
 import ./addresses { Address, Route, folder_of, name_of }
 import ./redirects { Redirects }
-import ./targets { Target }
+import ./targets { Step, Target }
 import ./tree { Tree }
 
 // A link to a folder reaches the first of these that's in it.
@@ -17,6 +17,10 @@ pub data Reach {
   mount: Address = [],    // what comes before the top in /docs/a.md or ../docs/a.md
   heading: Text? = none,  // from a redirect on the way, which overrides the link's own
 }
+
+// Where a link passes out of sight: the folder that it has come to, as a route from the top, and
+// where its next name is written.
+pub data Exit { folder: Route, offset: Size }
 
 pub type Site {
   pub readonly tree: Tree,
@@ -119,6 +123,11 @@ fn Site.is_path_to(self, page: Address, path: Str, wanted: Reach) -> Bool {
   targets.read(path, :markdown) is some(target) and @leads_to(page, target, wanted)
 }
 
+// Returns the part of a link on this page that comes before its exit.
+pub fn Exit.path_from(self, page: Address, style: Target) -> Text {
+  spell(page, Reach { place: @folder }, Target { ..style, ends_with_slash: true })
+}
+
 fn spell(page: Address, wanted: Reach, style: Target) -> Text {
   if style.is_from_top {
     return style.spell(Route { names: wanted.mount + wanted.place.names })
@@ -206,7 +215,19 @@ fn Site.may_be_page(self, address: Address) -> Bool {
   @tree.entries.get(address) is some(:page | :opaque)
 }
 
-fn Site.is_out_of_sight(self, place: Route) -> Bool {
+// Finds the first name that can't be looked up, in a relative link on this page.
+pub fn Site.exit_of(self, page: Address, steps: [Step]) -> Exit? {
+  var folder = Route { names: folder_of(page) }
+  for Step { name, offset } in steps {
+    is_unseen = folder.ups > 0 or @tree.entries.get(folder.names) is some(:opaque)
+    if is_unseen and name is not "" | "." | ".." { return Exit { folder, offset } }
+    folder.step(name)
+  }
+
+  none
+}
+
+pub fn Site.is_out_of_sight(self, place: Route) -> Bool {
   for depth in 1..place.names.size {
     if @tree.entries.get(place.names[..depth]) is some(:opaque) { return true }
   }

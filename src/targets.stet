@@ -24,7 +24,7 @@ pub fn read(written: [u8], syntax: Syntax) -> Target? {
   }
 
   if written[..path_size].find_in(spans.line_breaks) is not none { return none }
-  names = path.split('/').map(name => system.decode_file_name(name.percent_decode() else copy name))
+  names = names_in(path)
   Target {
     path_size,
     route: Route.of_names(names),
@@ -33,6 +33,26 @@ pub fn read(written: [u8], syntax: Syntax) -> Target? {
     ends_with_slash: path.ends_with("/"),
     has_spaces: written[..path_size].has(' '),
   }
+}
+
+fn names_in(path: [u8]) -> List<Text> {
+  path.split('/').map(name => system.decode_file_name(name.percent_decode() else copy name))
+}
+
+// A part of a path, between slashes, and where in the target it's written.
+pub data Step { name: Text, offset: Size }
+
+pub fn steps(written: [u8], syntax: Syntax) -> List<Step> {
+  (path, path_size) = unescaped_path(written, syntax)
+  var offsets: List<Size> = [0], at: Size = 0
+  while at < path_size {
+    (piece, size) = unescape_next(written[at..], syntax)
+    at += size
+    if piece == "/".bytes { offsets.push(at) }
+  }
+
+  names = names_in(path)
+  List.filled_by(names.size, index => Step { name: names[index], offset: offsets[index] })
 }
 
 // Returns the part before any `?` or `#` without its escapes, and its size with them.
