@@ -645,3 +645,57 @@ test "a link that leaves DOCS only gains or loses ../" with scenarios {
       """
   })
 }
+
+test ". and .. stay with their folder when a page of its name is renamed" with scenarios {
+  files: List<(Str, [u8])> = [
+    ("docs/examples.md", "# Examples\n"),
+    ("docs/examples/a.md", "[all](.)\n[page](../examples)\n"),
+    ("docs/examples/sub/b.md", "[up](..#top)\n"),
+    ("outline", "examples.md -> overview.md\nexamples/\n  examples/*\n"),
+  ]
+  with_files(files, () => {
+    expect run_command("docs outline").stdout == """
+      move examples.md -> overview.md
+      edit examples/a.md
+          2 - [page](../examples)
+          2 + [page](../overview)
+      edit redirects.txt
+            + /examples.md /overview.md
+      note: examples/a.md:1: . is taken to mean the folder, not examples.md
+      note: examples/sub/b.md:1: ..#top is taken to mean the folder, not examples.md
+      1 file to move, 2 to edit.
+      Nothing was changed. To do this, add --apply.
+
+      """
+  })
+}
+
+test ". and .. keep their folder when they move, and follow one that's carried" with scenarios {
+  files: List<(Str, [u8])> = [
+    ("docs/examples.md", "# Examples\n"),
+    ("docs/examples/a.md", "[all](.)\n"),
+    ("docs/examples/sub/b.md", "[up](..)\n"),
+    ("docs/tools.md", "# Tools\n"),
+    ("docs/tools/c.md", "[all](.)\n"),
+    ("docs/tools/run.sh", "true\n"),
+    ("outline", "examples.md\ntools.md\ng/\n  tools/c.md\nk/\n  examples/*\n"),
+  ]
+  with_files(files, () => {
+    expect run_command("docs outline").stdout == """
+      move examples/a.md -> k/a.md
+      move examples/sub/b.md -> k/sub/b.md
+      move tools/c.md -> g/c.md
+          1 - [all](.)
+          1 + [all](../tools/)
+      remove examples/
+      remove examples/sub/
+      edit redirects.txt
+            + /tools/c.md /g/c.md
+            + /examples/a.md /k/a.md
+            + /examples/sub/b.md /k/sub/b.md
+      3 files to move, 2 to edit.
+      Nothing was changed. To do this, add --apply.
+
+      """
+  })
+}
