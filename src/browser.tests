@@ -68,9 +68,20 @@ fn files_meant_by(place: Str) -> List<Text> {
   ["{place}"] + indexes_in(place) + ["{stem}.md", "{stem}.markdown"]
 }
 
+// A browser puts a / after a last part that's `.` or `..`.
+fn ends_as_folder(link: Str) -> Bool { link.split('/').last() is some("" | "." | "..") }
+
+// Returns a link to the same place that has no / at its end, even to a browser.
+pub fn without_slash(page: Str, link: Str) -> Text {
+  if link.starts_with("/") or not ends_as_folder(link) { return link }
+  [place] = places_named(page, link) else panic("a relative link names one place")
+  if place.is_empty() or place.starts_with("/") { return link }
+  "../".repeat(page.count("/")) + encoded(place)
+}
+
 fn Browser.found_at(self, place: Str, link: Str) -> Text? {
   if place.starts_with("/") { return place }
-  if @folders.has(place) and link.ends_with("/") and not link.starts_with("/") {
+  if @folders.has(place) and ends_as_folder(link) and not link.starts_with("/") {
     return @index_of(place) else place
   }
 
@@ -82,7 +93,7 @@ fn Browser.found_at(self, place: Str, link: Str) -> Text? {
 pub fn Browser.reached_if_published(self, page: Str, link: Str) -> Text? {
   if @index_of(folder_of(page).trim_suffix("/")) == page { return none }
   served_at = "{page.trim_suffix(".md").trim_suffix(".markdown")}/"
-  file = try @reached(served_at, if link.ends_with("/") { "{link}." } else { link })
+  file = try @reached(served_at, without_slash(served_at, link))
   if @files.has(file) and (is_page(file) or file.ends_with(".png")) { file } else { none }
 }
 

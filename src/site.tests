@@ -68,6 +68,21 @@ test "otherwise it names the file in full" {
   expect redirected("a", "api/c.md") == "../api/c.md"
 }
 
+test "a path that ends with . or .. reaches what it would with a / after it" (seed: u64) {
+  files = sprawl.new(seed, carries: true).files
+  site = Site(tree_of(files.map(file => file.path[..])))
+  for file in files {
+    page = parse(file.path)
+    for start in file.links.map(link => "{link.trim_suffix("/")}/") + ["", "../"] {
+      for dots in [".", "..", "%2e", ".%2E"] {
+        (bare, with_slash) = (target("{start}{dots}"), target("{start}{dots}/"))
+        expect site.reach(page, bare) == site.reach(page, with_slash)
+        expect site.reach_if_published(page, bare) == site.reach_if_published(page, with_slash)
+      }
+    }
+  }
+}
+
 test "a link reaches the same if the pages are symbolic links" (seed: u64) {
   files = sprawl.new(seed).files
   plain = tree_of(files.map(file => file.path[..]))

@@ -151,6 +151,9 @@ fn link_to(edit rng: Rng, file: Str, page: Str) -> Text {
     "{stem}/",
     folder_of(file),
     folder_of(file).trim_suffix("/"),
+    "{stem}/.",
+    "{folder_of(file)}.",
+    "{folder_of(file)}sub/..",
     stem.upper_ascii(),
     file.lower_ascii(),
   ])

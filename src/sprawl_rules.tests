@@ -124,7 +124,7 @@ fn remarks_on(
   if place is some(folder)
       and old_site.folders.has(folder)
       and not link.starts_with("/")
-      and old_site.reached(page, link.trim_suffix("/")) is some(other)
+      and old_site.reached(page, browser.without_slash(page, link)) is some(other)
       and moving.has(other) {
     remarks.push("is taken to mean the folder, not {other}")
   }
