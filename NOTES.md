@@ -65,6 +65,9 @@
 - A link such as `a` reaches the first of these that exists: the file `a`, the index page of `a/`,
   `a.md`, `a.markdown`, or the folder `a/`. For a relative one that ends with `/`, the folder comes
   before `a.md`.
+- A path whose last part is `.` or `..`, even with `%` escapes, is read as if a `/` came after it.
+  When it's repaired, it's given that `/` if a page of the folder's name would be read in its place,
+  before or after the move. Otherwise it keeps its style, so `.` may become `../guide`.
 - A link to a page that would come to be read as a folder names the page in full. One to a folder
   that would come to be read as a page becomes relative, and ends with `/`.
 - A link that only worked through a redirect, or on a disk that ignores case, is rewritten to work

@@ -67,7 +67,7 @@ or becomes relative.
 A relative link that ends with `/`, such as `examples/`, means the folder if there is one and it has
 no index page. `examples` and `/examples/` mean `examples.md` if that's there too. If your site
 serves that page as `examples/`, the first link won't follow it, and you only get a note when it
-moves.
+moves. A path whose last part is `.` or `..` reaches what it would with a `/` after it.
 
 Links are relative to the file, and not to its published address. So `../b/`, written for a site
 that serves `a.md` as `a/`, isn't repaired to follow `b.md`. If it reaches no file or leaves DOCS,

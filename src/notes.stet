@@ -52,8 +52,8 @@ fn remarks_on(page: Address, status: Status, search: Search) -> List<Text> {
 }
 
 fn on_page_passed_over(page: Address, target: Target, reach: Reach, search: Search) -> List<Text> {
-  if not target.prefers_folder() { return [] }
-  other = search.before.reach(page, Target { ..target, ends_with_slash: false }) else return []
+  if not target.prefers_folder { return [] }
+  other = search.before.reach(page, Target { ..target, prefers_folder: false }) else return []
   if other.place == reach.place or not search.moved.has(other.place.names) { return [] }
   ["is taken to mean the folder, not {text(other.place.names)}"]
 }

@@ -61,6 +61,18 @@ test "a link keeps its folder when a page of that name arrives" {
     == "[s](s/) [s](s/) [s](s/#x)"
 }
 
+test "a repaired . only gains a / if a page of its folder's name is there, before or after" {
+  (other, line, link) = each(
+    ("s/index.md", "", "../s"),
+    ("t.md", "", "../s"),
+    ("t.md", "t.md -> s.md", "../s/"),
+    ("s.md", "s.md -> t.md", "../s/"),
+  )
+  before = docs_of([("s/a.md", "[s](.)"), ("s/run.sh", ""), (other, "")])
+  expect make(before, "g/\n  s/a.md\n{line}").rewrites.get(["s", "a.md"])?.utf8_lossy()
+    == "[s]({link})"
+}
+
 const namesakes: List<Text> = ["", "x/", "docs/", "docs/docs/", "here/docs/"]
 
 fn line_for(file: Str, to: Str) -> Text {

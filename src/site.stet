@@ -14,8 +14,9 @@ pub type Form = full | without_extension | as_html | as_folder
 pub data Reach {
   place: Route,  // from the top
   form: Form = :full,
-  mount: Address = [],    // what comes before the top in /docs/a.md or ../docs/a.md
-  heading: Text? = none,  // from a redirect on the way, which overrides the link's own
+  mount: Address = [],        // what comes before the top in /docs/a.md or ../docs/a.md
+  heading: Text? = none,      // from a redirect on the way, which overrides the link's own
+  passes_page: Bool = false,  // It reaches a folder, and not the page of that name beside it.
 }
 
 // Where a link passes out of sight: the folder that it has come to, as a route from the top, and
@@ -40,12 +41,13 @@ pub fn Site.new(take files: Tree, take redirects: Redirects = Map()) -> Site {
 // Returns what a link on this page reaches, or none if it's broken. It's taken to work if it leads
 // where we can't look, or to a redirect, or if it would work on a disk that ignores case.
 pub fn Site.reach(self, page: Address, target: Target) -> Reach? {
-  prefers_folder = target.prefers_folder()
+  prefers_folder = target.prefers_folder
   for named in @places_named(page, target) {
     found = @look_up(named.place, prefers_folder)
       else @forgiven(named.place.names, prefers_folder)
       else continue
-    return Reach { ..found, mount: named.mount }
+    passes_page = prefers_folder and @is_folder_behind_page(found.place)
+    return Reach { ..found, mount: named.mount, passes_page }
   }
 
   none
@@ -58,7 +60,7 @@ pub fn Site.reach_if_published(self, page: Address, target: Target) -> Address? 
   served = with_name(page, name_of(page).cut_last('.').0) + ["index.html"]
 
   // There `b/` is the address of b.md, even if there's a folder b too.
-  place = (try @reach(served, Target { ..target, ends_with_slash: false })).place
+  place = (try @reach(served, Target { ..target, prefers_folder: false })).place
   if place.ups > 0 or @tree.entries.get(place.names) is none | some(:folder) { return none }
 
   // This goes by the name, so that a symbolic link counts.
@@ -68,7 +70,7 @@ pub fn Site.reach_if_published(self, page: Address, target: Target) -> Address? 
 // Unlike `reach`, this forgives nothing, and the link has to work from where the wanted one
 // started. Nor may a likelier reading take it somewhere else, even to another heading.
 pub fn Site.leads_to(self, page: Address, target: Target, wanted: Reach) -> Bool {
-  prefers_folder = target.prefers_folder()
+  prefers_folder = target.prefers_folder
   for named in @places_named(page, target) {
     if keeps_mount(target, named.mount, wanted.mount) {
       if named.place == wanted.place {
@@ -100,7 +102,7 @@ pub fn Site.path_to(self, page: Address, wanted: Reach, style: Target) -> Text {
     if @is_path_to(page, path, wanted) { return path }
   }
 
-  if @is_folder_behind_page(wanted.place) {
+  if wanted.passes_page or @is_folder_behind_page(wanted.place) {
     return spell(page, wanted, Target { ..style, is_from_top: false, ends_with_slash: true })
   }
 
@@ -113,8 +115,8 @@ pub fn Site.path_to(self, page: Address, wanted: Reach, style: Target) -> Text {
   spell(page, wanted, Target { ..in_full, is_from_top: false })
 }
 
-// It has no index page, and a page of its name is beside it. Only a relative link that ends with /
-// reaches such a folder.
+// It has no index page, and a page of its name is beside it. Only a link that prefers a folder
+// reaches it.
 fn Site.is_folder_behind_page(self, place: Route) -> Bool {
   @tree.is_folder(place.names) and @look_up(place)?.form is some(:without_extension | :as_html)
 }

@@ -9,6 +9,7 @@ pub data Target {
   path_size: Size,  // The bytes after these are a query or a heading.
   route: Route,
   is_from_top: Bool,
+  prefers_folder: Bool,  // `a/` and `a/.` mean the folder even beside a.md, unlike `a` and `/a/`.
   starts_with_dot: Bool,
   ends_with_slash: Bool,
   has_spaces: Bool,
@@ -29,6 +30,7 @@ pub fn read(written: [u8], syntax: Syntax) -> Target? {
     path_size,
     route: Route.of_names(names),
     is_from_top: path.starts_with("/"),
+    prefers_folder: not path.starts_with("/") and names.last() is some("" | "." | ".."),
     starts_with_dot: path.starts_with("./"),
     ends_with_slash: path.ends_with("/"),
     has_spaces: written[..path_size].has(' '),
@@ -89,9 +91,6 @@ fn unescape_next(rest: [u8], syntax: Syntax) -> (List<u8>, Size) {
 
   ([rest[0]], 1)
 }
-
-// `a/` means the folder a even if there's a page a.md, which `a` and `/a/` mean.
-pub fn Target.prefers_folder(self) -> Bool { @ends_with_slash and not @is_from_top }
 
 // Writes a path that's safe wherever this target's was.
 pub fn Target.spell(self, route: Route) -> Text {
