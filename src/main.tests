@@ -699,3 +699,31 @@ test ". and .. keep their folder when they move, and follow one that's carried" 
       """
   })
 }
+
+test "front matter that begins with a blank line is left, and noted" with scenarios {
+  files: List<(Str, [u8])> = [
+    ("docs/a.md", "---\n\nsummary: \"see [b](b.md)\"\nsample: |\n  ```\n---\n[b](b)\n"),
+    ("docs/b.md", "# B\n"),
+    ("docs/c.md", "+++\n\nsummary = \"see [b](b.md)\"\n+++\n"),
+    ("docs/d.md", "---\n\nSee [b](b.md).\n\n---\n"),
+    ("outline", "a.md\nc.md\nd.md\ng/\n  b.md\n"),
+  ]
+  with_files(files, () => {
+    expect run_command("docs outline").stdout == """
+      edit a.md
+          7 - [b](b)
+          7 + [b](g/b)
+      move b.md -> g/b.md
+      edit d.md
+          3 - See [b](b.md).
+          3 + See [b](g/b.md).
+      edit redirects.txt
+            + /b.md /g/b.md
+      note: a.md:3: b.md will be out of date, but isn't a link
+      note: c.md:3: b.md will be out of date, but isn't a link
+      1 file to move, 3 to edit.
+      Nothing was changed. To do this, add --apply.
+
+      """
+  })
+}
