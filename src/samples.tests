@@ -202,6 +202,8 @@ const front_matter: List<Text> = [
   "---\nsee: '\n+++\n[a]($)'\n...\n",
   "--- \nsee: |\n  ...\n  ---\n  [a]($)\n... \n",
   "+++\nsee = '''\n...\n---\n[a]($)'''\n+++\n",
+  "---\n\n \nsee: |\n  [a]($)\n\n  ```\n---\n",
+  "+++\n\nsee = '''\n[a]($)\n```'''\n+++\n",
 ]
 
 pub fn page(edit rng: Rng) -> Text {

@@ -60,6 +60,36 @@ test "front matter has no links, but text between two rules has" {
   expect targets("---\n\n[a](1)\n\n---") == "1"
 }
 
+const keys: List<Text> = ["a:", "a: b", "a:\tb", "Ab_9-c: ", "1:", "-: a", "_: a"]
+
+const not_keys: List<Text> = [
+  "a", "a:b", "a :", "a b: c", " a: b", "\ta:", ": a", "é: a", "a.b: c", "\"a\": b", "# a: b",
+  "- a: b", "https://x.org", "a = 1",
+]
+
+test "blank lines at the start of front matter only matter after --- and before no key" (
+  blank_lines: List<u8>,
+  has_mark: Bool,
+) {
+  gap = blank_lines.map(choice => ["\n", " \n", "\t \n"][Int(choice) % 3]).join("")
+  mark = if has_mark { "\u{feff}" } else { "" }
+  line_break = each("\n", "\r\n", "\r")
+  for (opener, closer) in [
+    ("---", "---"),
+    ("--- ", "..."),
+    ("+++", "+++"),
+    ("+++", ""),
+    ("---", ""),
+  ] {
+    for first in keys + not_keys {
+      page = "{mark}{opener}\n{gap}{first}\n\n[a](1)\n{closer}\n[a](2)"
+      is_front_matter =
+        not closer.is_empty() and (gap.is_empty() or opener == "+++" or keys.has(first))
+      expect targets(page.replace("\n", line_break)) == (if is_front_matter { "2" } else { "1 2" })
+    }
+  }
+}
+
 test "YAML's front matter may end with dots" {
   expect targets("---\ntitle: '[a](no)'\n...\n\n[a](1)\n\n---\n[a](2)") == "1 2"
 }
