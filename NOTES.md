@@ -11,7 +11,7 @@
 ## Rules that must always hold
 1. Every link that worked before reaches the same file and heading afterward, or the same folder,
    wherever that went, and whatever DOCS is called.
-2. Text outside link targets, including code samples, stays byte for byte the same.
+2. Text outside link targets, including code samples and front matter, stays byte for byte the same.
 3. Every redirect reaches a live page in one hop, and no old address is forgotten. In every list
    inside DOCS, a redirect that reached a live page still does.
 4. Each picture ends up beside its only user, or in the nearest folder that its users share.

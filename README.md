@@ -83,6 +83,11 @@ each link that was already broken, with any file that it will come to reach. It 
 that have an extension and no spaces, in pages and in common kinds of text file inside DOCS, so
 check your site's navigation yourself.
 
+Front matter begins with `---` or `+++` on a page's first line. A page could begin with a rule
+instead, so if blank lines follow `---`, the next line has to begin with a key: ASCII letters,
+digits, `_` or `-`, and then a colon and a blank or the line's end. Otherwise it's read as Markdown,
+and so is JSON front matter, which isn't recognized. Links in those are edited.
+
 ## Redirects
 `DOCS/redirects.txt` has a line for each old address of a page. You may add others, and comment
 lines that begin with `#`.
@@ -144,8 +149,8 @@ the same parser, lookup, way of finding those names and escaping of a redirect's
 repair, so it can't see a mistake in those.
 
 Only tested:
-- Telling links from code. That's tried on generated pages of nested blocks whose links are known,
-  and on jumbled pages against rustdoc's parser, where that's installed.
+- Telling links from code and front matter. That's tried on generated pages of nested blocks whose
+  links are known, and on jumbled pages against rustdoc's parser, where that's installed.
 - Working out what a link reaches. Every form of link is compared with a plain model, including
   those that work through a redirect or in another case, and those that leave DOCS. So is the
   heading that a redirect gives a link.

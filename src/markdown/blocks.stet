@@ -43,8 +43,8 @@ fn body_start(page: [u8]) -> Size {
   first = line_at(page, start)
   fence = first.of(page).trim_end()
   var at = next_line(page, first)
-  is_fence = fence == "---".bytes or fence == "+++".bytes
-  if not is_fence or line_at(page, at).of(page).trim().is_empty() { return start }
+  opens = fence == "+++".bytes or (fence == "---".bytes and may_be_yaml(page[at..]))
+  if not opens { return start }
   while at < page.size {
     line = line_at(page, at)
     at = next_line(page, line)
@@ -53,6 +53,23 @@ fn body_start(page: [u8]) -> Size {
   }
 
   start
+}
+
+const key_bytes = ascii_set_where(c => c.is_letter() or c.is_digit() or c is '_' | '-')
+
+// A page may begin with a rule, so if blank lines follow its dashes, a key has to come next.
+fn may_be_yaml(text: [u8]) -> Bool {
+  var line = line_at(text, 0)
+  while line.end < text.size and line.of(text).trim().is_empty() {
+    line = line_at(text, next_line(text, line))
+  }
+
+  line.start == 0 or begins_with_key(line.of(text))
+}
+
+fn begins_with_key(line: [u8]) -> Bool {
+  size = line.skip(0, key_bytes)
+  size > 0 and line.get(size) is some(':') and line.get(size + 1) is none | some(' ' | '\t')
 }
 
 fn Parser.read_line(edit self, take line: Line) {
