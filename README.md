@@ -62,7 +62,8 @@ It repairs inline links, pictures, `[label]: target` definitions, and HTML's `hr
 `srcset`, `poster` and `data`. A link may name a page as `a.md`, `a`, `a.html` or `/guide/a.md`, or
 an index page by its folder, and keeps that style where it can. One that begins with `/` starts at
 DOCS, or failing that at a folder above, as `/docs/guide/a.md` does. It goes on working from there,
-or becomes relative.
+or becomes relative. If your site is served from above, and DOCS has had a folder of its own name,
+read each preview closely: a redirect from `/docs/a.md` makes that link count as starting at DOCS.
 
 A relative link that ends with `/`, such as `examples/`, means the folder if there is one and it has
 no index page. `examples` and `/examples/` mean `examples.md` if that's there too. If your site
@@ -74,7 +75,7 @@ that serves `a.md` as `a/`, isn't repaired to follow `b.md`. If it reaches no fi
 you get a note to check it when either page moves. If it happens to reach something in DOCS as it's
 written, it's taken to mean that, and you get no such note.
 
-A link that leads out of DOCS only has its way out repaired. The names beyond stay exactly as they're
+A link that leads out of DOCS only has its way out repaired. The names beyond stay exactly as
 written, so `../api/${version}/` just gains a `../` when its page moves down a folder.
 
 Code, front matter, templates such as `{{ site.baseurl }}/a.html` and files that aren't Markdown are
