@@ -25,8 +25,8 @@ README.md lists the cases that are known to fall short of these, under "Limits".
 - Front matter begins with `---` or `+++` on a page's first line. A page could begin with a rule
   instead, so if blank lines follow `---`, the next line has to begin with a key: ASCII letters,
   digits, `_` or `-`, and then a colon and a blank or the line's end.
-- In a page that isn't UTF-8, a path is still read as UTF-8, and a new one is written in ASCII with
-  `%` escapes.
+- A page that isn't UTF-8 gets a note. A path in it is still read as UTF-8, and a new one is written
+  in ASCII with `%` escapes.
 
 ### The outline
 - A comment fills a line, or follows a page, a folder or a `/*` and a blank. Any other `#` is part
@@ -88,7 +88,7 @@ README.md lists the cases that are known to fall short of these, under "Limits".
 
 ### Redirects
 - Only pages get redirects. New ones have no heading, and come in the outline's order, and a `/*`
-  line's in the order of its moves.
+  line's in the order of its moves. One from an address that has a page is dropped.
 - A redirect that leads to no page, loops or contradicts another is refused, for the writer to
   correct. Two lines from one old address contradict each other unless they have the same page, and
   the same heading or none. The list at the top has to name a page in full.
