@@ -2,10 +2,7 @@
 import server/scenarios {
   CommandResult, check_concurrent, main_host, read_file, run_command, write_file,
 }
-
-fn with_files(files: [(Str, [u8])], scene: fn()) {
-  scenarios.run(main, autostart: false, files: files, scene)
-}
+import ./end_to_end/machine { expect_refused, snapshot, with_files }
 
 test "the preview shows moves and changed lines together" with scenarios {
   files: List<(Str, [u8])> = [
@@ -55,32 +52,25 @@ fn with_example(scene: fn()) {
   with_files(files, scene)
 }
 
-fn docs_on_disk() -> List<Text> {
-  main_host()
-    .edit_disk(disk => disk.files.map((path, text) => "{path}: {text.utf8_lossy()}"))
-    .filter(file => file.starts_with("docs/"))
-    .sorted()
-}
-
 const example_after: List<Text> = [
-  "docs/b.md: [a](guide/a.md)",
-  "docs/guide/a.md: ![](p.png) [b](../b.md#x)",
-  "docs/guide/p.png: P",
-  "docs/redirects.txt: /old/a.md /guide/a.md\n",
+  "b.md: [a](guide/a.md)",
+  "guide/a.md: ![](p.png) [b](../b.md#x)",
+  "guide/p.png: P",
+  "redirects.txt: /old/a.md /guide/a.md\n",
 ]
 
 test "applying does what the preview showed, and a second run has nothing to do" with scenarios {
   with_example(() => {
-    before = docs_on_disk()
+    before = snapshot()
     shown = run_command("docs outline").stdout
-    expect docs_on_disk() == before and shown.contains("\nremove old/\n")
+    expect snapshot() == before and shown.contains("\nremove old/\n")
     expect run_command("docs outline --apply") == CommandResult {
       stdout: shown.replace("Nothing was changed. To do this, add --apply", "Done"),
     }
 
-    expect docs_on_disk() == example_after
+    expect snapshot().listing() == example_after
     expect run_command("docs outline --apply").stdout.ends_with("0 files to move, 0 to edit.\n")
-    expect docs_on_disk() == example_after
+    expect snapshot().listing() == example_after
   })
 }
 
@@ -88,7 +78,7 @@ test "whatever fails, running it again completes the move" with scenarios {
   with_example(() => {
     simulate(() => { _ = run_command("docs outline --apply") })
     expect run_command("docs outline --apply").exit_code == 0
-    expect docs_on_disk() == example_after
+    expect snapshot().listing() == example_after
   })
 }
 
@@ -128,7 +118,7 @@ test "running it again after exit code 3 doesn't trade two pages back" with scen
     main_host().edit_disk(disk => { disk.failing_changes = [disk.changes_tried + failing] })
     if run_command("docs outline --apply").exit_code == 3 {
       expect run_command("docs outline --apply").exit_code == 0
-      expect docs_on_disk() == ["docs/a.md: B", "docs/b.md: A [b](a.md)"]
+      expect snapshot().listing() == ["a.md: B", "b.md: A [b](a.md)"]
     }
   })
 }
@@ -226,15 +216,10 @@ test "a carried file is refused if its name is taken" with scenarios {
     ("docs/guide/Manual.pdf", "two\n"),
     ("outline", "guide/\n  a/*\n"),
   ]
-  with_files(files, () => {
-    before = docs_on_disk()
-    expect run_command(each("docs outline", "docs outline --apply")) == CommandResult {
-      exit_code: 1,
-      stderr: "docmove: a/manual.pdf can't move to guide/manual.pdf: guide/Manual.pdf would be there too\n",
-    }
-
-    expect docs_on_disk() == before
-  })
+  expect_refused(
+    files,
+    "a/manual.pdf can't move to guide/manual.pdf: guide/Manual.pdf would be there too",
+  )
 }
 
 test "node_modules isn't carried" with scenarios {
@@ -243,15 +228,10 @@ test "node_modules isn't carried" with scenarios {
     ("docs/setup/demo/node_modules/x/index.js", "x\n"),
     ("outline", "start/\n  setup/*\n"),
   ]
-  with_files(files, () => {
-    before = docs_on_disk()
-    expect run_command(each("docs outline", "docs outline --apply")) == CommandResult {
-      exit_code: 1,
-      stderr: "docmove: outline line 2: setup/demo/node_modules can't be carried: move it yourself\n",
-    }
-
-    expect docs_on_disk() == before
-  })
+  expect_refused(
+    files,
+    "outline line 2: setup/demo/node_modules can't be carried: move it yourself",
+  )
 }
 
 test "a misspelled folder is refused" with scenarios {
@@ -260,15 +240,7 @@ test "a misspelled folder is refused" with scenarios {
     ("docs/redirects.txt", "/setups.md /setup/a.md\n"),
     ("outline", "start/\n  setups/*\n"),
   ]
-  with_files(files, () => {
-    before = docs_on_disk()
-    expect run_command(each("docs outline", "docs outline --apply")) == CommandResult {
-      exit_code: 1,
-      stderr: "docmove: outline line 2: there's no folder setups\n",
-    }
-
-    expect docs_on_disk() == before
-  })
+  expect_refused(files, "outline line 2: there's no folder setups")
 }
 
 test "a file isn't carried to where a second run would carry it on" with scenarios {
@@ -277,15 +249,10 @@ test "a file isn't carried to where a second run would carry it on" with scenari
     ("docs/guide/old.md", "# Old\n"),
     ("outline", "archive/\n  guide/*\nguide/\n  drafts/*\n"),
   ]
-  with_files(files, () => {
-    before = docs_on_disk()
-    expect run_command(each("docs outline", "docs outline --apply")) == CommandResult {
-      exit_code: 1,
-      stderr: "docmove: drafts/new.md can't move to guide/new.md: in a second run, outline line 2 would carry guide/new.md on\n",
-    }
-
-    expect docs_on_disk() == before
-  })
+  expect_refused(
+    files,
+    "drafts/new.md can't move to guide/new.md: in a second run, outline line 2 would carry guide/new.md on",
+  )
 }
 
 test "a folder is renamed with one line, and a second run has nothing to do" with scenarios {
@@ -503,12 +470,7 @@ test "a contradiction, a missing page and an empty heading are refused" with sce
     ("docs/redirects.txt", list),
     ("outline", "support/\n  help.md\n"),
   ]
-  with_files(files, () => {
-    before = docs_on_disk()
-    expect run_command(each("docs outline", "docs outline --apply"))
-      == CommandResult { exit_code: 1, stderr: "docmove: redirects.txt{problem}\n" }
-    expect docs_on_disk() == before
-  })
+  expect_refused(files, "redirects.txt{problem}")
 }
 
 test "an outline that still lists a folded page is refused" with scenarios {
@@ -527,15 +489,10 @@ test "an outline that still lists a folded page is refused" with scenarios {
     ("docs/redirects.txt", list),
     ("outline", outline),
   ]
-  with_files(files, () => {
-    before = docs_on_disk()
-    expect run_command(each("docs outline", "docs outline --apply")) == CommandResult {
-      exit_code: 1,
-      stderr: "docmove: outline line {line} was folded into help.md#common-questions: remove the line\n",
-    }
-
-    expect docs_on_disk() == before
-  })
+  expect_refused(
+    files,
+    "outline line {line} was folded into help.md#common-questions: remove the line",
+  )
 }
 
 test "links are repaired out of a folder that has DOCS's own name" with scenarios {

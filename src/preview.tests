@@ -1,10 +1,11 @@
 import random
 import server/scenarios { run_command }
 import ./browser { folders_above }
+import ./end_to_end/machine { Snapshot, snapshot }
 import ./helpers
 import ./main
 import ./samples
-import ./sprawl { Snapshot, Sprawl }
+import ./sprawl { Sprawl }
 
 fn as_shown(line: Str) -> Text {
   printf.replace_control_chars(line.trim_end().replace("\t", "    "))
@@ -83,13 +84,13 @@ test "a preview changes nothing, and shows just what applying then does" (seed: 
   made_up = sprawl.new(seed, carries: each(false, true))
   scenarios.run(main.main, autostart: false, () => {
     made_up.write()
-    before = sprawl.snapshot()
+    before = snapshot()
     var shown = run_command("docs outline")
-    expect sprawl.snapshot() == before
+    expect snapshot() == before
 
     shown.stdout = shown.stdout.replace("Nothing was changed. To do this, add --apply", "Done")
     expect run_command("docs outline --apply") == shown
-    after = sprawl.snapshot()
+    after = snapshot()
     if shown.exit_code != 0 {
       expect after == before and shown.stdout.is_empty()
       return

@@ -1,6 +1,8 @@
 // Checks the spec's rules on generated documentation, which the real main rearranges twice. Paths
 // are worked out here in a slow and obvious way, with none of the program's code.
-import server/scenarios { main_host, run_command, write_file }
+import server/scenarios { run_command, write_file }
+import ./browser { decoded, encoded, folder_of }
+import ./end_to_end/machine { snapshot }
 import ./main
 
 table Folder | path: Str {
@@ -31,16 +33,6 @@ data Sketch { pages: [PageSketch; 4], pictures: [Folder; 2] }
 
 const page_count = 4
 const file_count = 6
-
-fn encoded(path: Str) -> Text {
-  path.replace(" ", "%20").replace("(", "%28").replace(")", "%29")
-}
-
-fn decoded(path: Str) -> Text {
-  path.replace("%20", " ").replace("%28", "(").replace("%29", ")")
-}
-
-fn folder_of(path: Str) -> Str { path[..(path.find_last('/') else -1) + 1] }
 
 fn follow(page: Str, link: Str) -> Text {
   var names = List<Text>()
@@ -82,12 +74,9 @@ fn page_text(id: Int, sketch: Sketch, targets: [Text]) -> Text {
 fn linked_files(page: PageSketch) -> List<Int> { page.links.map(link => Int(link.0) % file_count) }
 
 // Returns the path and the text of each file, by its number.
-fn files_on_disk() -> List<(Text, Text)> {
-  all = main_host()
-    .edit_disk(disk => disk.files.map((path, text) => (copy path, text.utf8_lossy())))
-  files = all
-    .filter(((path, _)) => path.starts_with("docs/") and path != "docs/redirects.txt")
-    .map(((path, text)) => (copy path.trim_prefix("docs/"), copy text))
+fn numbered_files() -> List<(Text, Text)> {
+  files = snapshot().files
+    .filter_map((path, text) => if path == "redirects.txt" { none } else { (copy path, copy text) })
     .sorted_by(((_, text)) => text[0])
   expect files.map(((_, text)) => Int(text[0] - '0')) == [0, 1, 2, 3, 4, 5]
   files
@@ -171,7 +160,7 @@ test "the rules hold after one outline, and after another" (sketch: Sketch) with
       write_file("outline", outline)
       expect run_command("docs outline --apply").exit_code == 0
       paths = page_paths(sketch, round)
-      files = files_on_disk()
+      files = numbered_files()
       expect files[..page_count].map(file => copy file.0) == paths
       check_links_and_text(sketch, files)
       check_pictures(sketch, files, first_paths)

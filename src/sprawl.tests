@@ -1,7 +1,8 @@
 // Makes up documentation and an outline for it, with few enough names that they often collide.
 import random { Rng }
-import server/scenarios { main_host, write_file }
-import ./browser { Browser, decoded, encoded, folder_of, folders_above, is_page }
+import server/scenarios { write_file }
+import ./browser { Browser, encoded, folder_of, folders_above, is_page }
+import ./end_to_end/machine { Snapshot }
 import ./samples
 
 const folders: List<Text> = [
@@ -259,43 +260,6 @@ pub fn Sprawl.write(self) {
 
   if not list.is_empty() { write_file("docs/redirects.txt", list) }
   write_file("outline", outline)
-}
-
-// All that's in DOCS.
-pub data Snapshot { files: Map<Text, Text>, folders: Set<Text> }
-
-pub fn snapshot() -> Snapshot {
-  main_host().edit_disk(disk => {
-    var found = Snapshot { files: Map(), folders: Set.of(["{""}"]) }
-    for path, text in disk.files {
-      if path.strip_prefix("docs/") is some(below) { found.files[below] = text.utf8_lossy() }
-    }
-
-    for path, _ in disk.folders {
-      if path.strip_prefix("docs/") is some(below) { found.folders.add(below) }
-    }
-
-    found
-  })
-}
-
-pub fn Snapshot.redirect_list(self) -> Text { @files.get("redirects.txt") else "" }
-
-pub fn Snapshot.redirects(self) -> Map<Text, Text> {
-  Map.of(@redirect_list().lines(), line => {
-    (from, some(to)) = line.trim_prefix("/").cut_text(" /") else panic("it has two addresses")
-    (decoded(from), decoded(to))
-  })
-}
-
-// This reads links as the next run will.
-pub fn Snapshot.browser(self) -> Browser {
-  Browser {
-    files: @files.keys(),
-    folders: @folders.keys(),
-    redirects: @redirects(),
-    ignores_case: true,
-  }
 }
 
 // Returns the new path of each file, by its old one. None may be lost, and no other added.

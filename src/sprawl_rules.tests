@@ -2,9 +2,10 @@
 import random { Rng }
 import server/scenarios { main_host, run_command }
 import ./browser { Browser, decoded, encoded, folder_of, folders_above, is_page }
+import ./end_to_end/machine { Snapshot, snapshot }
 import ./main
 import ./samples
-import ./sprawl { File, Snapshot, Sprawl, is_alike }
+import ./sprawl { File, Sprawl, is_alike }
 
 // Returns the paths of the file's links. Every byte around them has to be as it was.
 fn links_in(text: Str, file: File) -> List<Text> {
@@ -172,9 +173,9 @@ fn check_notes_on_links(before: Sprawl, after: Snapshot, output: Str) {
 // An outline is refused just if it has a clash or would carry a file on. Otherwise the rules hold.
 fn apply_and_check(before: Sprawl) {
   before.write()
-  untouched = sprawl.snapshot()
+  untouched = snapshot()
   run = run_command("docs outline --apply")
-  after = sprawl.snapshot()
+  after = snapshot()
   if before.is_refused() {
     expect run.exit_code == 1 and after == untouched
     return
@@ -214,7 +215,7 @@ test "the rules hold if a disk error stops the move, and it's run again" (seed: 
     run = run_command("docs outline --apply")
     main_host().edit_disk(disk => { disk.failing_changes = [] })
     if run.exit_code != 0 { expect run_command("docs outline --apply").exit_code == 0 }
-    check_rules(before, sprawl.snapshot())
+    check_rules(before, snapshot())
   })
 }
 
@@ -235,9 +236,9 @@ test "a second run moves no file that the first one carried" (seed: u64) with sc
     before.write()
     run = run_command("docs outline --apply")
     if run.exit_code != 0 { return }
-    first = before.new_paths(sprawl.snapshot())
+    first = before.new_paths(snapshot())
     _ = run_command("docs outline --apply")
-    second = before.new_paths(sprawl.snapshot())
+    second = before.new_paths(snapshot())
     for File { path, is_carried, .. } in before.files {
       if not is_carried or first[path] == path or trades_places(path, first) { continue }
 
@@ -280,9 +281,9 @@ test "a move is refused just if an inner list leads to the page" (seed: u64) wit
     .map(page => "docmove: {page.path} can't move, as a redirect in {list} leads to it")
   scenarios.run(main.main, autostart: false, () => {
     before.write()
-    untouched = sprawl.snapshot()
+    untouched = snapshot()
     run = run_command("docs outline --apply")
-    after = sprawl.snapshot()
+    after = snapshot()
     expect run.stderr.lines().map(line => copy line).sorted() == problems.sorted()
     if not problems.is_empty() {
       expect run.exit_code == 1 and after == untouched
@@ -323,7 +324,7 @@ test "a redirect that stays is noted just if it may hide a page that moves" (see
     before.write()
     scenarios.write_file("docs/redirects.txt", list)
     run = run_command("docs outline --apply")
-    after = sprawl.snapshot()
+    after = snapshot()
     site = Browser { files: after.files.keys(), folders: after.folders.keys(), ignores_case: true }
     var expected = List<Text>()
     for index, from in old_addresses {
