@@ -59,3 +59,22 @@ pub fn expect_refused(files: [(Str, [u8])], problem: Str) {
     expect snapshot() == before
   })
 }
+
+// The file `outline` moves a page and its picture, and leaves `example_after`.
+pub fn with_example(scene: fn()) {
+  files: List<(Str, [u8])> = [
+    ("outline", "guide/\n  old/a.md\n"),
+    ("another", "b.md -> c.md\n"),
+    ("docs/old/a.md", "![](p.png) [b](../b.md#x)"),
+    ("docs/old/p.png", "P"),
+    ("docs/b.md", "[a](old/a.md)"),
+  ]
+  with_files(files, scene)
+}
+
+pub const example_after: List<Text> = [
+  "b.md: [a](guide/a.md)",
+  "guide/a.md: ![](p.png) [b](../b.md#x)",
+  "guide/p.png: P",
+  "redirects.txt: /old/a.md /guide/a.md\n",
+]
