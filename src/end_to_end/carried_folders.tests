@@ -1,6 +1,8 @@
 // The outline's `folder/*` lines.
 import server/scenarios { CommandResult, read_file, run_command }
-import ./machine { expect_refused, with_files }
+import /src/main
+import /src/sprawl { File }
+import ./machine { expect_refused, snapshot, with_files }
 
 test "a folder can be carried into one inside it" with scenarios {
   files: List<(Str, [u8])> = [
@@ -167,5 +169,35 @@ test "a folder can be shared out among several lines" with scenarios {
       Nothing was changed. To do this, add --apply.
 
       """
+  })
+}
+
+// Says whether the moves lead from this path back to it.
+fn trades_places(path: Str, paths: Map<Text, Text>) -> Bool {
+  var at = paths[path]
+  for _ in 0..paths.size {
+    if at == path { return true }
+    at = paths.get(at) else return false
+  }
+
+  false
+}
+
+test "a second run moves no file that the first one carried" (seed: u64) with scenarios {
+  before = sprawl.new(seed, carries: true)
+  scenarios.run(main.main, autostart: false, () => {
+    before.write()
+    run = run_command("docs outline --apply")
+    if run.exit_code != 0 { return }
+    first = before.new_paths(snapshot())
+    _ = run_command("docs outline --apply")
+    second = before.new_paths(snapshot())
+    for File { path, is_carried, .. } in before.files {
+      if not is_carried or first[path] == path or trades_places(path, first) { continue }
+
+      // A broken link may have come to reach a picture, which is then placed by its user.
+      is_used = path.ends_with(".png") and run.stdout.contains("but will reach {first[path]}\n")
+      expect second[path] == first[path] or is_used
+    }
   })
 }

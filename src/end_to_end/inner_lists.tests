@@ -1,6 +1,12 @@
 // The moves that a redirects.txt in a folder inside DOCS stops.
+import random
 import server/scenarios { CommandResult, read_file, run_command }
-import ./machine { with_files }
+import /src/browser { Browser, encoded, folder_of, folders_above, is_page }
+import /src/main
+import /src/samples
+import /src/sprawl { File }
+import ./every_link_form { check_rules }
+import ./machine { snapshot, with_files }
 
 test "a page can't move away from a redirect in an inner list, but another page can"
     with scenarios {
@@ -28,5 +34,56 @@ test "a page can't move away from a redirect in an inner list, but another page 
 
       """
     expect read_file("repo/docs/redirects.txt") == list
+  })
+}
+
+test "a move is refused just if an inner list leads to the page" (seed: u64) with scenarios {
+  var before = sprawl.new(seed), rng = random.new(seed)
+  paths = before.files.map(file => copy file.path)
+  folder = samples.one_of(edit rng, paths.flat_map(path => folders_above(path)))
+  if folder.is_empty() { return }
+
+  // Some of these name nothing from that folder, though they would from the top.
+  inside = paths.filter(path => path.starts_with("{folder}/"))
+  destinations = [samples.one_of(edit rng, inside), samples.one_of(edit rng, paths)].map(path => {
+    below = path.trim_prefix("{folder}/")
+    encoded(samples.one_of(edit rng, [below, below, below.trim_suffix(".md"), folder_of(below)]))
+  })
+
+  others = paths
+    .map(path => encoded(path.trim_prefix("{folder}/")))
+    .flat_map(path => ["# /{path}", "/{path} /gone.md", "/old /{path} 301", "/old {path}"])
+  heading = samples.one_of(edit rng, ["", "#top"])
+  lines = destinations.map(to => "/old /{to}{heading}") + others + ["\n{paths.size}"]
+  list = "{folder}/redirects.txt"
+  start = samples.one_of(edit rng, ["", "\u{feff}"])
+  before.files.push(File { path: list, parts: [start + lines.join("\r\n")] })
+  if before.has_clash() { return }
+
+  // A destination is read with the list's folder as the top, so it names nothing outside that.
+  links = destinations.map(to => "{"{encoded(folder)}/{to}".trim_suffix("/")}")
+  old_site = Browser { files: inside, folders: [] }
+  problems = before.files
+    .filter(file => file.path_in_outline() != file.path)
+    .filter(page => links.any(link => old_site.reached("", link) == page.path))
+    .map(page => "docmove: {page.path} can't move, as a redirect in {list} leads to it")
+  scenarios.run(main.main, autostart: false, () => {
+    before.write()
+    untouched = snapshot()
+    run = run_command("docs outline --apply")
+    after = snapshot()
+    expect run.stderr.lines().map(line => copy line).sorted() == problems.sorted()
+    if not problems.is_empty() {
+      expect run.exit_code == 1 and after == untouched
+      return
+    }
+
+    check_rules(before, after)
+    new_site = Browser { files: after.files.keys(), folders: [] }
+    for link in links {
+      if old_site.reached("", link) is some(page) and is_page(page) {
+        expect new_site.reached("", link) is some(found) and is_page(found)
+      }
+    }
   })
 }

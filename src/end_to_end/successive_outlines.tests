@@ -1,9 +1,9 @@
-// Checks the spec's rules on generated documentation, which the real main rearranges twice. Paths
+// Checks the spec's rules over two outlines in a row, on generated pages with plain links. Paths
 // are worked out here in a slow and obvious way, with none of the program's code.
 import server/scenarios { run_command, write_file }
-import ./browser { decoded, encoded, folder_of }
-import ./end_to_end/machine { snapshot }
-import ./main
+import /src/browser { decoded, encoded, folder_of }
+import /src/main
+import ./machine { snapshot }
 
 table Folder | path: Str {
   top        | ""
