@@ -1,4 +1,4 @@
-import ./helpers { docs_of }
+import ./helpers { docs_of, new_text }
 import ./docs { Docs }
 import ./plan
 import ./problems { Refusal }
@@ -35,7 +35,7 @@ test "what's already in a destination inside the folder stays" {
 
 test "only pages get redirects, in the outline's order" {
   before = docs_of([("a/x.md", ""), ("b/m.pdf", ""), ("b/y.md", ""), ("b/z.md", ""), ("c.md", "")])
-  expect plan.make(before, "g/\n  b/*\n  c.md\n  a/*").rewrites.get(["redirects.txt"])?.utf8_lossy()
+  expect new_text(plan.make(before, "g/\n  b/*\n  c.md\n  a/*"), "redirects.txt")
     == "/b/y.md /g/y.md\n/b/z.md /g/z.md\n/c.md /g/c.md\n/a/x.md /g/x.md\n"
 }
 
@@ -129,7 +129,7 @@ test "a carried page may take a listed page's address, unless a second run would
 // Returns the new text of a page at the top, which stays.
 fn relinked(page: Str, files: [(Str, Str)], outline_text: Str) -> Text {
   planned = plan.make(docs_of([("z.md", page)] + files), outline_text)
-  planned.rewrites.get(["z.md"])?.utf8_lossy() else page
+  new_text(planned, "z.md") else page
 }
 
 test "a link follows a carried folder in its own style, if that reaches it" {
@@ -152,6 +152,6 @@ test "an empty folder stays, and doesn't hold a link back" {
   var before = docs_of([("a/m.pdf", ""), ("z.md", "[](a/) [](a/b/)")])
   before.tree.add(["a", "b"], :folder)
   planned = plan.make(before, "g/\n  a/*\nz.md")
-  expect planned.rewrites.get(["z.md"])?.utf8_lossy() == "[](g/) [](a/b/)"
+  expect new_text(planned, "z.md") == "[](g/) [](a/b/)"
   expect planned.emptied_folders.is_empty() and planned.notes.is_empty()
 }

@@ -1,22 +1,29 @@
-// Builds documentation in memory, for the tests of other modules.
-import ./addresses
+// Builds documentation in memory and looks into plans, for the tests of other modules.
+import io
+import system { FakeDisk }
+import ./addresses { Address }
 import ./docs { Docs }
+import ./plan { Plan }
 import ./tree { Tree }
 
-pub fn tree_of(paths: [Str]) -> Tree { docs_of(paths.map(path => (path, ""))).tree }
+const home: Address = ["repo", "docs"]
 
-pub fn docs_of(files: [(Str, Str)]) -> Docs {
-  var built = Docs { tree: Tree { home: ["repo", "docs"] } }
-  for (path, contents) in files {
-    address = addresses.parse(path)
-    kind = tree.kind_of_file(path)
-    built.tree.add(address, kind)
-    if kind is :page { built.pages[address] = copy contents.bytes }
-    if path == "redirects.txt" { built.redirect_list = contents }
-    if path.ends_with(".yml") or path.ends_with(".svg") {
-      built.other_texts[address] = copy contents.bytes
-    }
-  }
-
+pub fn tree_of(paths: [Str]) -> Tree {
+  var built = Tree { home }
+  for path in paths { built.add(addresses.parse(path), tree.kind_of_file(path)) }
   built
+}
+
+// These are read as the program reads them, from a simulated disk.
+pub fn docs_of(files: [(Str, Str)]) -> Docs {
+  var disk = FakeDisk.new()
+  for (path, contents) in files { disk.files["docs/{path}"] = copy contents.bytes }
+  with Fs, Disk, FileInfo, FileControl = edit disk {
+    docs.read(io.Folder.open_to_read("docs"), home)
+  }
+}
+
+// Returns none if the plan doesn't rewrite the file at this old path.
+pub fn new_text(planned: Plan, path: Str) -> Text? {
+  planned.rewrites.get(addresses.parse(path))?.utf8_lossy()
 }

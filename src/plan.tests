@@ -1,6 +1,5 @@
-import ./addresses
 import ./browser { Browser, folders_above }
-import ./helpers { docs_of }
+import ./helpers { docs_of, new_text }
 import ./problems { Refusal }
 
 test "emptied folders go, deepest first, unless a page links to one" {
@@ -18,26 +17,26 @@ test "the writer is told when an address passes to another page" {
 
 test "a link from above the top becomes relative if another page would take it" {
   before = docs_of([("a.md", ""), ("b.md", "[a](/docs/a.md#x)"), ("c.md", "")])
-  expect make(before, "docs/\n  c.md -> a.md").rewrites.get(["b.md"])?.utf8_lossy() == "[a](a.md#x)"
+  expect new_text(make(before, "docs/\n  c.md -> a.md"), "b.md") == "[a](a.md#x)"
 }
 
 test "a link from above the top becomes relative if a redirect would take it" {
   before = docs_of([("x.md", ""), ("b.md", "[x](/docs/x.md)"), ("docs/a.md", "")])
   planned = make(before, "x.md -> a.md\ndocs/a.md -> c.md")
-  expect planned.rewrites.get(["b.md"])?.utf8_lossy() == "[x](a.md)"
+  expect new_text(planned, "b.md") == "[x](a.md)"
 }
 
 test "a link from above the top becomes relative if a redirect would give it a heading" {
   before =
     docs_of([("x.md", ""), ("b.md", "[x](/docs/x.md)"), ("redirects.txt", "/docs/a.md /x.md#y")])
-  expect make(before, "x.md -> a.md").rewrites.get(["b.md"])?.utf8_lossy() == "[x](a.md)"
+  expect new_text(make(before, "x.md -> a.md"), "b.md") == "[x](a.md)"
 }
 
 test "a link that works from the top through a redirect started there, whatever DOCS is called" {
   var before =
     docs_of([("a.md", ""), ("b.md", "[a](/docs/a.md)"), ("redirects.txt", "/docs/a.md /a.md")])
   before.tree.home = [each("docs", "site")]
-  expect make(before, "").rewrites.get(["b.md"])?.utf8_lossy() == "[a](/a.md)"
+  expect new_text(make(before, ""), "b.md") == "[a](/a.md)"
 }
 
 test "a folder can change its case only if nothing stays in it" {
@@ -51,14 +50,13 @@ test "a folder can change its case only if nothing stays in it" {
 test "a link names its page in full if a new folder would take it" {
   before = docs_of([("a.md", "[guide](guide/#top)\n"), ("guide.md", "# Top\n"), ("x.md", "# X\n")])
   planned = make(before, "a.md\nguide.md\nguide/\n  x.md\n")
-  expect planned.rewrites.get(["a.md"])?.utf8_lossy() == "[guide](guide.md#top)\n"
+  expect new_text(planned, "a.md") == "[guide](guide.md#top)\n"
   expect planned.notes.is_empty()
 }
 
 test "a link keeps its folder when a page of that name arrives" {
   before = docs_of([("a.md", "[s](s) [s](s/) [s](/s/#x)"), ("b.md", ""), ("s/run.sh", "")])
-  expect make(before, "b.md -> s.md").rewrites.get(["a.md"])?.utf8_lossy()
-    == "[s](s/) [s](s/) [s](s/#x)"
+  expect new_text(make(before, "b.md -> s.md"), "a.md") == "[s](s/) [s](s/) [s](s/#x)"
 }
 
 test "a repaired . only gains a / if a page of its folder's name is there, before or after" {
@@ -69,8 +67,7 @@ test "a repaired . only gains a / if a page of its folder's name is there, befor
     ("s.md", "s.md -> t.md", "../s/"),
   )
   before = docs_of([("s/a.md", "[s](.)"), ("s/run.sh", ""), (other, "")])
-  expect make(before, "g/\n  s/a.md\n{line}").rewrites.get(["s", "a.md"])?.utf8_lossy()
-    == "[s]({link})"
+  expect new_text(make(before, "g/\n  s/a.md\n{line}"), "s/a.md") == "[s]({link})"
 }
 
 const namesakes: List<Text> = ["", "x/", "docs/", "docs/docs/", "here/docs/"]
@@ -87,8 +84,8 @@ fn browser_of(files: List<Text>) -> Browser {
 fn link_after(link: Str, page: Str, file: Str, outline: Str, name: Str) -> Text {
   var before = docs_of([(page, "[a]: {link}"), (file, "")])
   before.tree.home = ["here", name]
-  text = make(before, outline).rewrites.get(addresses.parse(page)) else return link
-  text.utf8_lossy().trim_prefix("[a]: ")
+  text = new_text(make(before, outline), page) else return link
+  text.trim_prefix("[a]: ")
 }
 
 test "a link works from where it started, whatever DOCS and its folders are called" {

@@ -1,4 +1,4 @@
-import ./helpers { docs_of }
+import ./helpers { docs_of, new_text }
 import ./plan
 import ./problems { Refusal }
 
@@ -7,7 +7,7 @@ fn plan_for(list: Str, outline: Str) -> plan.Plan {
 }
 
 fn list_after(list: Str, outline: Str) -> Text {
-  plan_for(list, outline).rewrites.get([file_name])?.utf8_lossy() else list
+  new_text(plan_for(list, outline), file_name) else list
 }
 
 test "a moved page gets a redirect, and its older ones follow it" {
@@ -42,18 +42,18 @@ test "a list that can't be made right is refused" {
 }
 
 test "a link that worked through a redirect keeps its page when another takes that address" {
-  rewrites = plan_for("/old.md /a.md", "b.md -> old.md").rewrites
-  expect rewrites.get(["b.md"])?.utf8_lossy() == "[a](a.md#x) [a](a)"
+  planned = plan_for("/old.md /a.md", "b.md -> old.md")
+  expect new_text(planned, "b.md") == "[a](a.md#x) [a](a)"
 }
 
 test "a link keeps a redirect's heading even if its page takes the old address" {
-  rewrites = plan_for("/old.md /a.md#y", "a.md -> old.md").rewrites
-  expect rewrites.get(["b.md"])?.utf8_lossy() == "[a](old.md#y) [a](old#y)"
+  planned = plan_for("/old.md /a.md#y", "a.md -> old.md")
+  expect new_text(planned, "b.md") == "[a](old.md#y) [a](old#y)"
 }
 
 test "a link that worked through a folder's redirect doesn't end as a.md/" {
   before = docs_of([("a.md", ""), ("b.md", "[a](old/#x)"), (file_name, "/old/ /a.md")])
-  expect plan.make(before, "").rewrites.get(["b.md"])?.utf8_lossy() == "[a](a.md#x)"
+  expect new_text(plan.make(before, ""), "b.md") == "[a](a.md#x)"
 }
 
 test "an outline may name a page by an old address" {

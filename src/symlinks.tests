@@ -2,7 +2,7 @@ import file_details
 import io
 import system { FakeDisk }
 import ./docs
-import ./helpers { docs_of }
+import ./helpers { docs_of, new_text }
 import ./journal
 import ./plan
 import ./problems { Refusal }
@@ -43,7 +43,7 @@ test "a short link reaches a page that's a symbolic link" {
   before.tree.add(["changes.md"], :opaque)
   before.tree.add(["s", "index.md"], :opaque)
   planned = plan.make(before, "x/\n  a.md\n  s/README.md")
-  expect planned.rewrites.get(["a.md"])?.utf8_lossy() == "[c](../changes) [s](../s/)"
+  expect new_text(planned, "a.md") == "[c](../changes) [s](../s/)"
 }
 
 // Most of these lead somewhere from the top, or from v/.
