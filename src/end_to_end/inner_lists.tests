@@ -6,7 +6,7 @@ import /src/main
 import /src/samples
 import /src/sprawl { File }
 import ./every_link_form { check_rules }
-import ./machine { snapshot, with_files }
+import ./machine { expect_refused, snapshot, with_files }
 
 test "a page can't move away from a redirect in an inner list, but another page can"
     with scenarios {
@@ -86,4 +86,18 @@ test "a move is refused just if an inner list leads to the page" (seed: u64) wit
       }
     }
   })
+}
+
+test "a carried file can't take the short name by which an inner list leads to a page"
+    with scenarios {
+  files: List<(Str, [u8])> = [
+    ("docs/a/x.html", "<p>x</p>\n"),
+    ("docs/v/x.md", "# X\n"),
+    ("docs/v/redirects.txt", "/old /x.html\n"),
+    ("outline", "v/\n  a/*\n"),
+  ]
+  expect_refused(
+    files,
+    "a/x.html can't move to v/x.html: a redirect in v/redirects.txt leads to v/x.md by that name",
+  )
 }

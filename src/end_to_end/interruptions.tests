@@ -78,3 +78,22 @@ test "whatever stops a move in an inner folder, a move around it breaks no link"
     expect read_file("docs/api/c.md") == "[b](../guide/b.md)"
   })
 }
+
+test "a move that an earlier release left unfinished is finished" with scenarios {
+  files: List<(Str, [u8])> = [
+    (
+      "docs/.docmove-work/finish.json",
+      `{"steps":[{"from":"a.md","to":"g/a.md","is_rewritten":false}],"emptied_folders":[]}`,
+    ),
+    ("docs/.docmove-work/old-0", "# A\n"),
+    ("docs/b.md", "# B\n"),
+    ("outline", "k/\n  b.md\n"),
+  ]
+  with_files(files, () => {
+    expect run_command("docs outline").exit_code == 1
+    expect run_command("docs outline --apply")
+      == CommandResult { stdout: "Finished an interrupted move, and did nothing else.\n" }
+    expect snapshot().listing() == ["b.md: # B\n", "g/a.md: # A\n"]
+    expect not snapshot().folders.has(".docmove-work")
+  })
+}

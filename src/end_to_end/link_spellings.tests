@@ -191,3 +191,75 @@ test "front matter that begins with a blank line is left, and noted" with scenar
       """
   })
 }
+
+test "pictures, srcset and definitions are repaired, and a code sample isn't" with scenarios {
+  files: List<(Str, [u8])> = [
+    (
+      "docs/a.md",
+      "![s](img/shared.png)\n<img srcset=\"img/own.png 2x\">\n\n[b]: b.md#top\n\n```\n[b](b)\n```\n",
+    ),
+    ("docs/b.md", "# Top\n[big](img/shared.png)\n"),
+    ("docs/img/own.png", "own\n"),
+    ("docs/img/shared.png", "shared\n"),
+    ("outline", "guide/\n  one/\n    a.md\n  two/\n    b.md\n"),
+  ]
+  with_files(files, () => {
+    expect run_command("docs outline").stdout == """
+      move a.md -> guide/one/a.md
+          1 - ![s](img/shared.png)
+          1 + ![s](../shared.png)
+          2 - <img srcset="img/own.png 2x">
+          2 + <img srcset="own.png 2x">
+          4 - [b]: b.md#top
+          4 + [b]: ../two/b.md#top
+      move b.md -> guide/two/b.md
+          2 - [big](img/shared.png)
+          2 + [big](../shared.png)
+      move img/own.png -> guide/one/own.png
+      move img/shared.png -> guide/shared.png
+      remove img/
+      edit redirects.txt
+            + /a.md /guide/one/a.md
+            + /b.md /guide/two/b.md
+      4 files to move, 3 to edit.
+      Nothing was changed. To do this, add --apply.
+
+      """
+  })
+}
+
+test "short names, another case and an old address all follow their pages" with scenarios {
+  files: List<(Str, [u8])> = [
+    ("docs/a.md", "[1](b)\n[2](b.html?x=1#top)\n[3](./g/)\n[4](B.MD)\n[5](faq.md#own)\n"),
+    ("docs/b.md", "# Top\n"),
+    ("docs/g/index.md", "# G\n"),
+    ("docs/redirects.txt", "/faq.md /b.md#questions\n"),
+    ("outline", "a.md\nk/\n  b.md\n  g/index.md\n"),
+  ]
+  with_files(files, () => {
+    expect run_command("docs outline").stdout == """
+      edit a.md
+          1 - [1](b)
+          1 + [1](k/b)
+          2 - [2](b.html?x=1#top)
+          2 + [2](k/b.html?x=1#top)
+          3 - [3](./g/)
+          3 + [3](./k/)
+          4 - [4](B.MD)
+          4 + [4](k/b.md)
+          5 - [5](faq.md#own)
+          5 + [5](k/b.md#questions)
+      move b.md -> k/b.md
+      move g/index.md -> k/index.md
+      remove g/
+      edit redirects.txt
+            - /faq.md /b.md#questions
+            + /faq.md /k/b.md#questions
+            + /b.md /k/b.md
+            + /g/index.md /k/index.md
+      2 files to move, 2 to edit.
+      Nothing was changed. To do this, add --apply.
+
+      """
+  })
+}
