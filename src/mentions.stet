@@ -1,8 +1,9 @@
 // Notes the paths that a move makes stale but that aren't link targets, and so mustn't be changed.
 // They may be in front matter, a code sample, a template, a drawing, a site's settings or a page in
 // another format.
-import ./addresses { Address, Route, folder_of, name_of }
+import ./addresses { Address, folder_of, name_of }
 import ./moves { Moves, address_after }
+import ./pages
 import ./site { Reach, Site }
 import ./spans { Span }
 import ./targets { Target }
@@ -68,8 +69,7 @@ fn Search.goes_stale(self, path: Str, file: Address) -> Bool {
     return false
   }
 
-  place = Route { names: address_after(@moved, named) }
-  not @after.leads_to(address_after(@moved, file), target, Reach { ..reach, place })
+  not @after.leads_to(address_after(@moved, file), target, pages.reach_after(@moved, reach))
 }
 
 // Too many words look like a path with no extension, or like one that only nearly works.

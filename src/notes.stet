@@ -47,15 +47,13 @@ fn remarks_on(page: Address, status: Status, search: Search) -> List<Text> {
       if remarks.is_empty() { ["reaches no file, and is left as it is"] } else { remarks }
     }
     :working(target, reach) if reach.place.ups > 0 => on_published_address(page, target, search)
-    :working(target, reach) => on_page_passed_over(page, target, reach, search)
+    :working(_, reach) => on_page_passed_over(reach, search)
   }
 }
 
-fn on_page_passed_over(page: Address, target: Target, reach: Reach, search: Search) -> List<Text> {
-  if not target.prefers_folder { return [] }
-  other = search.before.reach(page, Target { ..target, prefers_folder: false }) else return []
-  if other.place == reach.place or not search.moved.has(other.place.names) { return [] }
-  ["is taken to mean the folder, not {text(other.place.names)}"]
+fn on_page_passed_over(reach: Reach, search: Search) -> List<Text> {
+  page = reach.passed_page else return []
+  if search.moved.has(page) { ["is taken to mean the folder, not {text(page)}"] } else { [] }
 }
 
 fn on_published_address(page: Address, target: Target, search: Search) -> List<Text> {

@@ -52,7 +52,8 @@ pub fn Page.places_reached(self) -> Set<Address> {
   places
 }
 
-fn reach_after(moved: Moves, take reach: Reach) -> Reach {
+// Returns what a link has to reach once the moves are made.
+pub fn reach_after(moved: Moves, take reach: Reach) -> Reach {
   if reach.place.ups == 0 {
     reach.place.names = moves.address_after(moved, reach.place.names)
   }

@@ -11,13 +11,18 @@ const index_names: List<Text> = ["index.md", "_index.md", "README.md", "readme.m
 // guide/.
 pub type Form = full | without_extension | as_html | as_folder
 
+// What a link reaches, and how it gets there.
 pub data Reach {
   place: Route,  // from the top
   form: Form = :full,
-  mount: Address = [],        // what comes before the top in /docs/a.md or ../docs/a.md
-  heading: Text? = none,      // from a redirect on the way, which overrides the link's own
-  passes_page: Bool = false,  // It reaches a folder, and not the page of that name beside it.
+  height: Size = 0,              // as in a Reading
+  heading: Text? = none,         // from a redirect on the way, which overrides the link's own
+  passed_page: Address? = none,  // a.md, if the link is `a/` and reaches the folder instead
 }
+
+// A place that a link may name, where there may be nothing. `height` counts the folders above the
+// top that the link names on its way in, so it's 1 for /docs/a.md and ../docs/a.md.
+data Reading { place: Route, height: Size }
 
 // Where a link passes out of sight: the folder that it has come to, as a route from the top, and
 // where its next name is written.
@@ -41,13 +46,10 @@ pub fn Site.new(take files: Tree, take redirects: Redirects = Map()) -> Site {
 // Returns what a link on this page reaches, or none if it's broken. It's taken to work if it leads
 // where we can't look, or to a redirect, or if it would work on a disk that ignores case.
 pub fn Site.reach(self, page: Address, target: Target) -> Reach? {
-  prefers_folder = target.prefers_folder
-  for named in @places_named(page, target) {
-    found = @look_up(named.place, prefers_folder)
-      else @forgiven(named.place.names, prefers_folder)
-      else continue
-    passes_page = prefers_folder and @is_folder_behind_page(found.place)
-    return Reach { ..found, mount: named.mount, passes_page }
+  for Reading { place, height } in @readings(page, target) {
+    found = @look_up_forgivingly(place, target.prefers_folder) else continue
+    passed_page = if target.prefers_folder { @page_in_front_of(found.place) } else { none }
+    return Reach { ..found, height, passed_page }
   }
 
   none
@@ -60,7 +62,8 @@ pub fn Site.reach_if_published(self, page: Address, target: Target) -> Address? 
   served = with_name(page, name_of(page).cut_last('.').0) + ["index.html"]
 
   // There `b/` is the address of b.md, even if there's a folder b too.
-  place = (try @reach(served, Target { ..target, prefers_folder: false })).place
+  Reach { place, passed_page, .. } = try @reach(served, target)
+  if passed_page is not none { return passed_page }
   if place.ups > 0 or @tree.entries.get(place.names) is none | some(:folder) { return none }
 
   // This goes by the name, so that a symbolic link counts.
@@ -71,18 +74,13 @@ pub fn Site.reach_if_published(self, page: Address, target: Target) -> Address? 
 // started. Nor may a likelier reading take it somewhere else, even to another heading.
 pub fn Site.leads_to(self, page: Address, target: Target, wanted: Reach) -> Bool {
   prefers_folder = target.prefers_folder
-  for named in @places_named(page, target) {
-    if keeps_mount(target, named.mount, wanted.mount) {
-      if named.place == wanted.place {
-        return prefers_folder or not @is_folder_behind_page(wanted.place)
-      }
-
-      return @look_up(named.place, prefers_folder)?.place == wanted.place
+  for Reading { place, height } in @readings(page, target) {
+    if keeps_height(target, height, wanted.height) {
+      if place == wanted.place { return prefers_folder or @page_in_front_of(place) is none }
+      return @look_up(place, prefers_folder)?.place == wanted.place
     }
 
-    found = @look_up(named.place, prefers_folder)
-      else @forgiven(named.place.names, prefers_folder)
-      else continue
+    found = @look_up_forgivingly(place, prefers_folder) else continue
     if found.place != wanted.place or found.heading is not none { return false }
   }
 
@@ -91,34 +89,38 @@ pub fn Site.leads_to(self, page: Address, target: Target, wanted: Reach) -> Bool
 
 // A site has one top, so a path that begins with / has to start at the same folder as it did. A
 // relative one just mustn't come to rely on more of the names above the documentation.
-fn keeps_mount(target: Target, mount: Address, earlier: Address) -> Bool {
-  if target.is_from_top { mount == earlier } else { mount.size <= earlier.size }
+fn keeps_height(target: Target, height: Size, earlier: Size) -> Bool {
+  if target.is_from_top { height == earlier } else { height <= earlier }
 }
 
 // Returns a path for a link on this page, in the form that `wanted` gives if that reaches it.
 pub fn Site.path_to(self, page: Address, wanted: Reach, style: Target) -> Text {
+  mount = @tree.home.last_items(wanted.height)
   if shortened(wanted) is some(names) {
-    path = spell(page, Reach { ..wanted, place: Route { names } }, style)
+    path = spell(page, Route { names }, mount, style)
     if @is_path_to(page, path, wanted) { return path }
   }
 
-  if wanted.passes_page or @is_folder_behind_page(wanted.place) {
-    return spell(page, wanted, Target { ..style, is_from_top: false, ends_with_slash: true })
+  place = wanted.place
+  if wanted.passed_page is not none or @page_in_front_of(place) is not none {
+    return Target { ..style, ends_with_slash: true }.spell_from(page, place)
   }
 
-  is_file = wanted.place.ups == 0 and @tree.is_file(wanted.place.names)
+  is_file = place.ups == 0 and @tree.is_file(place.names)
   in_full = Target { ..style, ends_with_slash: style.ends_with_slash and not is_file }
-  path = spell(page, wanted, in_full)
-  if wanted.mount.is_empty() or @is_path_to(page, path, wanted) { return path }
+  path = spell(page, place, mount, in_full)
+  if wanted.height == 0 or @is_path_to(page, path, wanted) { return path }
 
   // /docs/a.md could now mean docs/a.md inside the documentation. A relative path means one thing.
-  spell(page, wanted, Target { ..in_full, is_from_top: false })
+  in_full.spell_from(page, place)
 }
 
-// It has no index page, and a page of its name is beside it. Only a link that prefers a folder
-// reaches it.
-fn Site.is_folder_behind_page(self, place: Route) -> Bool {
-  @tree.is_folder(place.names) and @look_up(place)?.form is some(:without_extension | :as_html)
+// Returns a.md for a folder a that has no index page. Only a link that prefers a folder gets past
+// it.
+fn Site.page_in_front_of(self, place: Route) -> Address? {
+  if not @tree.is_folder(place.names) { return none }
+  found = try @look_up(place)
+  if found.form is :without_extension | :as_html { found.place.names } else { none }
 }
 
 fn Site.is_path_to(self, page: Address, path: Str, wanted: Reach) -> Bool {
@@ -127,15 +129,16 @@ fn Site.is_path_to(self, page: Address, path: Str, wanted: Reach) -> Bool {
 
 // Returns the part of a link on this page that comes before its exit.
 pub fn Exit.path_from(self, page: Address, style: Target) -> Text {
-  spell(page, Reach { place: @folder }, Target { ..style, ends_with_slash: true })
+  Target { ..style, ends_with_slash: true }.spell_from(page, @folder)
 }
 
-fn spell(page: Address, wanted: Reach, style: Target) -> Text {
+// `mount` has the names before the top, for a path that begins with /.
+fn spell(page: Address, place: Route, mount: [Text], style: Target) -> Text {
   if style.is_from_top {
-    return style.spell(Route { names: wanted.mount + wanted.place.names })
+    style.spell(Route { names: mount + place.names })
+  } else {
+    style.spell_from(page, place)
   }
-
-  style.spell(addresses.route_to(folder_of(page), wanted.place))
 }
 
 fn shortened(wanted: Reach) -> Address? {
@@ -150,23 +153,23 @@ fn shortened(wanted: Reach) -> Address? {
 
 fn with_name(file: Address, name: Str) -> Address { folder_of(file) + ["{name}"] }
 
-// A path that begins with / may start at the top of the documentation, or at a folder above it.
-fn Site.places_named(self, page: Address, target: Target) -> List<Reach> {
+// The likeliest comes first. A path that begins with / may start at the top of the documentation,
+// or at a folder above it.
+fn Site.readings(self, page: Address, target: Target) -> List<Reading> {
   if not target.is_from_top {
     followed = addresses.follow(folder_of(page), target.route)
     place = @tree.without_detour(followed)
-    return [Reach { place, mount: followed.names[..followed.ups - place.ups] }]
+    return [Reading { place, height: followed.ups - place.ups }]
   }
 
-  var places = List<Reach>()
-  for size in 0..=@tree.home.size {
-    mount = @tree.home.last_items(size)
-    if addresses.is_within(target.route.names, mount) {
-      places.push(Reach { place: Route { names: copy target.route.names[size..] }, mount })
+  var readings = List<Reading>()
+  for height in 0..=@tree.home.size {
+    if addresses.is_within(target.route.names, @tree.home.last_items(height)) {
+      readings.push(Reading { place: Route { names: copy target.route.names[height..] }, height })
     }
   }
 
-  places
+  readings
 }
 
 // Returns what's at a place, or the page that it's short for.
@@ -184,8 +187,10 @@ pub fn Site.look_up(self, place: Route, prefers_folder: Bool = false) -> Reach? 
   if is_folder { Reach { place } } else { none }
 }
 
-fn Site.forgiven(self, address: Address, prefers_folder: Bool) -> Reach? {
-  @redirected(address) else @in_other_case(address, prefers_folder)
+fn Site.look_up_forgivingly(self, place: Route, prefers_folder: Bool) -> Reach? {
+  @look_up(place, prefers_folder)
+    else @redirected(place.names)
+    else @in_other_case(place.names, prefers_folder)
 }
 
 fn Site.redirected(self, address: Address) -> Reach? {

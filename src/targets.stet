@@ -2,7 +2,7 @@
 import html
 import system
 import unicode
-import ./addresses { Route }
+import ./addresses { Address, Route, folder_of }
 import ./spans { Syntax }
 
 pub data Target {
@@ -98,6 +98,11 @@ pub fn Target.spell(self, route: Route) -> Text {
   if @ends_with_slash and not route.names.is_empty() { path.add("/") }
   if @is_from_top { return "/{path}" }
   if route.ups == 0 and (@starts_with_dot or path.is_empty()) { "./{path}" } else { path }
+}
+
+// Writes a relative path from a page to a place, which is given as a route from the top.
+pub fn Target.spell_from(self, page: Address, place: Route) -> Text {
+  Target { ..self, is_from_top: false }.spell(addresses.route_to(folder_of(page), place))
 }
 
 // These mean nothing special in a URL, in Markdown or in HTML.
