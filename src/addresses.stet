@@ -23,6 +23,8 @@ pub fn name_of(file: [Text]) -> Str {
   file[file.size - 1]
 }
 
+pub fn with_name(file: Address, name: Str) -> Address { folder_of(file) + ["{name}"] }
+
 // Returns every folder that holds one of these files, apart from the top.
 pub fn folders_above(files: [Address]) -> Set<Address> {
   var folders = Set<Address>()

@@ -4,6 +4,8 @@ import system { FakeDisk }
 import ./addresses { Address }
 import ./docs { Docs }
 import ./plan { Plan }
+import ./site { Site }
+import ./targets { Target }
 import ./tree { Tree }
 
 const home: Address = ["repo", "docs"]
@@ -26,4 +28,17 @@ pub fn docs_of(files: [(Str, Str)]) -> Docs {
 // Returns none if the plan doesn't rewrite the file at this old path.
 pub fn new_text(planned: Plan, path: Str) -> Text? {
   planned.rewrites.get(addresses.parse(path))?.utf8_lossy()
+}
+
+pub fn example_site() -> Site {
+  var files = tree_of([
+    "README.md", "guide/index.md", "guide/a.md", "api/b.md", "api/c.md", "api/C.md",
+    "api/c/index.md",
+  ])
+  files.add(["node_modules"], :opaque)
+  Site(files)
+}
+
+pub fn target(written: Str) -> Target {
+  targets.read(written, :markdown) else panic("it has a path")
 }

@@ -1,11 +1,13 @@
 // A page's links, and how they're repaired when files move.
 import ./addresses { Address }
 import ./edits { Edit }
+import ./exits { Exit }
 import ./markdown/links
 import ./moves { Moves }
 import ./problems { refusal }
-import ./site { Exit, Reach, Site }
+import ./site { Reach, Site }
 import ./spans { Link, Span }
+import ./spelling
 import ./targets { Target }
 
 // Only these mean the same in every encoding.
@@ -28,8 +30,8 @@ pub fn read(address: Address, text: [u8], before: Site) -> Page {
     target = targets.read(link.span.of(text), link.syntax)
       else return PageLink { link, status: :not_a_path }
     reach = before.reach(address, target) else return PageLink { link, status: :broken(target) }
-    exit = if before.is_out_of_sight(reach.place) and not target.is_from_top {
-      before.exit_of(address, targets.steps(link.span.of(text), link.syntax))
+    exit = if before.tree.is_out_of_sight(reach.place) and not target.is_from_top {
+      exits.find(address, targets.steps(link.span.of(text), link.syntax), before.tree)
     } else {
       none
     }
@@ -73,7 +75,7 @@ pub fn Page.repaired(self, moved: Moves, after: Site) -> List<u8> {
     :working(target, reach) = status else continue
     wanted = reach_after(moved, reach)
     if not after.leads_to(address, target, wanted) {
-      path = exit?.path_from(address, target) else after.path_to(address, wanted, target)
+      path = exit?.path_from(address, target) else spelling.path_to(after, address, wanted, target)
       size = exit?.offset else target.path_size
       changes.push(Edit {
         span: Span { start: link.span.start, end: link.span.start + size },

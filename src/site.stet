@@ -1,7 +1,7 @@
-// Works out what a link reaches, and how to write a link that reaches something.
-import ./addresses { Address, Route, folder_of, name_of }
+// Works out what a link reaches.
+import ./addresses { Address, Route, folder_of, name_of, with_name }
 import ./redirects { Redirects }
-import ./targets { Step, Target }
+import ./targets { Target }
 import ./tree { Tree }
 
 // A link to a folder reaches the first of these that's in it.
@@ -23,10 +23,6 @@ pub data Reach {
 // A place that a link may name, where there may be nothing. `height` counts the folders above the
 // top that the link names on its way in, so it's 1 for /docs/a.md and ../docs/a.md.
 data Reading { place: Route, height: Size }
-
-// Where a link passes out of sight: the folder that it has come to, as a route from the top, and
-// where its next name is written.
-pub data Exit { folder: Route, offset: Size }
 
 pub type Site {
   pub readonly tree: Tree,
@@ -93,65 +89,13 @@ fn keeps_height(target: Target, height: Size, earlier: Size) -> Bool {
   if target.is_from_top { height == earlier } else { height <= earlier }
 }
 
-// Returns a path for a link on this page, in the form that `wanted` gives if that reaches it.
-pub fn Site.path_to(self, page: Address, wanted: Reach, style: Target) -> Text {
-  mount = @tree.home.last_items(wanted.height)
-  if shortened(wanted) is some(names) {
-    path = spell(page, Route { names }, mount, style)
-    if @is_path_to(page, path, wanted) { return path }
-  }
-
-  place = wanted.place
-  if wanted.passed_page is not none or @page_in_front_of(place) is not none {
-    return Target { ..style, ends_with_slash: true }.spell_from(page, place)
-  }
-
-  is_file = place.ups == 0 and @tree.is_file(place.names)
-  in_full = Target { ..style, ends_with_slash: style.ends_with_slash and not is_file }
-  path = spell(page, place, mount, in_full)
-  if wanted.height == 0 or @is_path_to(page, path, wanted) { return path }
-
-  // /docs/a.md could now mean docs/a.md inside the documentation. A relative path means one thing.
-  in_full.spell_from(page, place)
-}
-
 // Returns a.md for a folder a that has no index page. Only a link that prefers a folder gets past
 // it.
-fn Site.page_in_front_of(self, place: Route) -> Address? {
+pub fn Site.page_in_front_of(self, place: Route) -> Address? {
   if not @tree.is_folder(place.names) { return none }
   found = try @look_up(place)
   if found.form is :without_extension | :as_html { found.place.names } else { none }
 }
-
-fn Site.is_path_to(self, page: Address, path: Str, wanted: Reach) -> Bool {
-  targets.read(path, :markdown) is some(target) and @leads_to(page, target, wanted)
-}
-
-// Returns the part of a link on this page that comes before its exit.
-pub fn Exit.path_from(self, page: Address, style: Target) -> Text {
-  Target { ..style, ends_with_slash: true }.spell_from(page, @folder)
-}
-
-// `mount` has the names before the top, for a path that begins with /.
-fn spell(page: Address, place: Route, mount: [Text], style: Target) -> Text {
-  if style.is_from_top {
-    style.spell(Route { names: mount + place.names })
-  } else {
-    style.spell_from(page, place)
-  }
-}
-
-fn shortened(wanted: Reach) -> Address? {
-  file = wanted.place.names
-  match wanted.form {
-    :full => none
-    :without_extension => with_name(file, name_of(file).cut_last('.').0)
-    :as_html => with_name(file, "{name_of(file).cut_last('.').0}.html")
-    :as_folder => copy folder_of(file)
-  }
-}
-
-fn with_name(file: Address, name: Str) -> Address { folder_of(file) + ["{name}"] }
 
 // The likeliest comes first. A path that begins with / may start at the top of the documentation,
 // or at a folder above it.
@@ -176,7 +120,7 @@ fn Site.readings(self, page: Address, target: Target) -> List<Reading> {
 pub fn Site.look_up(self, place: Route, prefers_folder: Bool = false) -> Reach? {
   claim if place.names.size > 0 and @tree.is_page(place.names) { result?.place == place }
 
-  if @is_out_of_sight(place) { return Reach { place } }
+  if @tree.is_out_of_sight(place) { return Reach { place } }
   is_folder = @tree.is_folder(place.names)
   if @tree.entries.has(place.names) and not is_folder { return Reach { place } }
   for (page, form) in pages_meant_by(place.names) {
@@ -220,26 +164,6 @@ fn Site.in_other_case(self, address: Address, prefers_folder: Bool) -> Reach? {
 // For an address with a page's name. A symbolic link there is taken to lead to a page.
 fn Site.may_be_page(self, address: Address) -> Bool {
   @tree.entries.get(address) is some(:page | :opaque)
-}
-
-// Finds the first name that can't be looked up, in a relative link on this page.
-pub fn Site.exit_of(self, page: Address, steps: [Step]) -> Exit? {
-  var folder = Route { names: folder_of(page) }
-  for Step { name, offset } in steps {
-    is_unseen = folder.ups > 0 or @tree.entries.get(folder.names) is some(:opaque)
-    if is_unseen and name is not "" | "." | ".." { return Exit { folder, offset } }
-    folder.step(name)
-  }
-
-  none
-}
-
-pub fn Site.is_out_of_sight(self, place: Route) -> Bool {
-  for depth in 1..place.names.size {
-    if @tree.entries.get(place.names[..depth]) is some(:opaque) { return true }
-  }
-
-  place.ups > 0
 }
 
 fn pages_meant_by(address: Address) -> List<(Address, Form)> {

@@ -1,28 +1,11 @@
 import ./addresses { parse }
-import ./helpers { tree_of }
+import ./helpers { example_site, target, tree_of }
 import ./sprawl
-
-fn example() -> Site {
-  var files = tree_of([
-    "README.md", "guide/index.md", "guide/a.md", "api/b.md", "api/c.md", "api/C.md",
-    "api/c/index.md",
-  ])
-  files.add(["node_modules"], :opaque)
-  Site(files)
-}
-
-fn target(written: Str) -> Target { targets.read(written, :markdown) else panic("it has a path") }
 
 // These links are all on the page guide/a.md.
 fn reached(written: Str) -> Text? {
-  place = (try example().reach(parse("guide/a.md"), target(written))).place
+  place = (try example_site().reach(parse("guide/a.md"), target(written))).place
   "../".repeat(place.ups) + addresses.text(place.names)
-}
-
-fn redirected(written: Str, to: Str) -> Text {
-  page = parse("guide/a.md")
-  reach = example().reach(page, target(written)) else panic("it works")
-  example().path_to(page, Reach { ..reach, place: Route { names: parse(to) } }, target(written))
 }
 
 test "a page can be named in many ways" {
@@ -54,18 +37,6 @@ test "a link to where we can't look is taken to work" {
 
 test "a link is broken if it names no file, or could name two" {
   expect reached(each("b.md", "/b.md", "/src/main.c", "../api/c.MD")) is none
-}
-
-test "a new path has the old one's form where that works" {
-  expect redirected("a", "api/b.md") == "../api/b"
-  expect redirected("a.html", "api/b.md") == "../api/b.html"
-  expect redirected("./", "api/c/index.md") == "../api/c/"
-  expect redirected("/docs/guide/a.md", "api/b.md") == "/docs/api/b.md"
-}
-
-test "otherwise it names the file in full" {
-  expect redirected("./", "api/b.md") == "../api/b.md"
-  expect redirected("a", "api/c.md") == "../api/c.md"
 }
 
 test "a path that ends with . or .. reaches what it would with a / after it" (seed: u64) {

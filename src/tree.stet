@@ -64,6 +64,21 @@ pub fn Tree.pages(self) -> Set<Address> {
   Set.of(@entries.keys().filter(address => @is_page(address)))
 }
 
+// The folder is given as the two parts of a route from the top. We can't look into one that's
+// outside the documentation, or that's opaque.
+pub fn Tree.hides_names_in(self, ups: Size, folder: [Text]) -> Bool {
+  ups > 0 or @entries.get(folder) is some(:opaque)
+}
+
+// Says whether the way to a place goes through such a folder.
+pub fn Tree.is_out_of_sight(self, place: Route) -> Bool {
+  for depth in 1..place.names.size {
+    if @hides_names_in(place.ups, place.names[..depth]) { return true }
+  }
+
+  @hides_names_in(place.ups, [])
+}
+
 // A route may leave the folder and come back in, as ../docs/a.md does. This takes the detour out.
 pub fn Tree.without_detour(self, take place: Route) -> Route {
   while 0 < place.ups <= @home.size and place.names.first() == @home[@home.size - place.ups] {
