@@ -1,6 +1,6 @@
 // Decides where the outline's files go.
 import ./addresses { Address, is_within }
-import ./outline { Entry }
+import ./outline { PageLine, about_line }
 import ./pictures { Users }
 import ./problems { Refusal, refusal, refuse_if_any }
 import ./redirects { Redirects }
@@ -8,6 +8,9 @@ import ./tree { Tree, loose_key }
 
 // The new address of each file that moves, by its old one.
 pub type Moves = Map<Address, Address>
+
+// Where a line of the outline puts a file, which may be where it is. `from` is its present address.
+pub data Placement { line: Int, from: Address, to: Address }
 
 pub fn address_after(moves: Moves, file: Address) -> Address { moves.get(file) else file }
 
@@ -26,32 +29,32 @@ pub spec fn land_apart(moves: Moves, before: Tree) -> Bool {
 }
 
 // An address stands for a whole page unless its redirect leads to one of the page's headings.
-pub spec fn name_whole_pages(entries: [Entry], earlier: Redirects) -> Bool {
+pub spec fn name_whole_pages(entries: [PageLine], earlier: Redirects) -> Bool {
   every entry in entries { earlier.get(entry.from)?.heading is none }
 }
 
-// Returns these entries with their pages' present addresses. A page may be listed by an old
-// address, so an outline stays good once it has been applied.
-pub fn find_pages(entries: [Entry], before: Tree, earlier: Redirects) -> List<Entry> {
+// Finds the page that each line names. A page may be listed by an old address, so an outline stays
+// good once it has been applied.
+pub fn find_pages(entries: [PageLine], before: Tree, earlier: Redirects) -> List<Placement> {
   claim if succeeds {
     every entry in result { before.is_page(entry.from) }
   }
 
   claim if succeeds { name_whole_pages(entries, earlier) }
 
-  var found = List<Entry>(), seen = Set<Address>(), problems = List<Text>()
+  var found = List<Placement>(), seen = Set<Address>(), problems = List<Text>()
   for entry in entries {
     page = earlier.get(entry.from)?.page else entry.from
     name = addresses.text(page)
     if earlier.get(entry.from)?.heading is some(heading) {
       folded = "{addresses.text(entry.from)} was folded into {name}#{heading}"
-      problems.push("outline line {entry.line}: {folded}: remove the line")
+      problems.push(about_line(entry.line, "{folded}: remove the line"))
     } else if not before.is_page(page) {
-      problems.push("outline line {entry.line}: there's no page {name}")
+      problems.push(about_line(entry.line, "there's no page {name}"))
     } else if not seen.add(page) {
-      problems.push("outline line {entry.line}: {name} is listed twice")
+      problems.push(about_line(entry.line, "{name} is listed twice"))
     } else {
-      found.push(Entry { line: entry.line, from: page, to: entry.to })
+      found.push(Placement { line: entry.line, from: page, to: entry.to })
     }
   }
 
@@ -60,7 +63,7 @@ pub fn find_pages(entries: [Entry], before: Tree, earlier: Redirects) -> List<En
 }
 
 // Returns where each of these files belongs, even if it's there already, in the outline's order.
-pub fn places_in_outline(entries: [Entry]) -> Moves {
+pub fn places_in_outline(entries: [Placement]) -> Moves {
   claim every file, to in result {
     any entry in entries { entry.from == file and entry.to == to }
   }
@@ -155,8 +158,8 @@ pub fn cannot_move(from: Address, to: Address, reason: Str) -> Text {
 }
 
 // A carried file has no line of its own to look at, so one that's bound for these places is named.
-pub fn clash_at(places: [Address], reason: Str, carried: [Entry]) -> Refusal {
-  for Entry { from, to, .. } in carried {
+pub fn clash_at(places: [Address], reason: Str, carried: [Placement]) -> Refusal {
+  for Placement { from, to, .. } in carried {
     if from != to and places.any(place => is_within(to, place)) {
       return refusal(cannot_move(from, to, reason))
     }
@@ -208,7 +211,7 @@ pub fn tree_after(moves: Moves, before: Tree) -> Tree {
 
 // A disk that ignores case would put the files for a new Guide/ in guide/, where their links and
 // redirects don't lead once they're published.
-pub fn check_new_folders(before: Tree, after: Tree, carried: [Entry]) {
+pub fn check_new_folders(before: Tree, after: Tree, carried: [Placement]) {
   var folders = Map<Text, Address>()
   for address, kind in after.entries {
     if kind is not :folder { continue }

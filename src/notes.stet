@@ -3,6 +3,7 @@ import ./addresses { Address, text }
 import ./docs { Docs }
 import ./mentions { Search }
 import ./moves { Moves }
+import ./outline { BareFolder, about_line }
 import ./pages { Page, PageLink, Status }
 import ./redirects { Redirects }
 import ./site { Reach, Site }
@@ -69,12 +70,12 @@ fn on_revival(page: Address, target: Target, search: Search) -> List<Text> {
   ["reaches no file, but will reach {text(reach.place.names)}"]
 }
 
-pub fn on_other_files(before: Docs, search: Search, outline: Str) -> List<Text> {
+pub fn on_other_files(before: Docs, search: Search, outline_text: Str) -> List<Text> {
   var notes = before.symlinks.map(
     (symlink, _) => "{text(symlink)} is a symbolic link, so any page behind it isn't read"
   )
   for file, contents in before.other_texts {
-    if contents != outline.bytes { notes.append(search.notes_on(file, contents, [])) }
+    if contents != outline_text.bytes { notes.append(search.notes_on(file, contents, [])) }
   }
 
   notes
@@ -111,6 +112,6 @@ pub fn on_kept_folder(folder: Address, page: Address) -> Text {
   "{text(page)} links to the folder {text(folder)}, which will be empty"
 }
 
-pub fn on_bare_folder(line: Int, item: Str) -> Text {
-  "outline line {line}: nothing is listed under {item}"
+pub fn on_bare_folder(bare: BareFolder) -> Text {
+  about_line(bare.line, "nothing is listed under {bare.item}")
 }

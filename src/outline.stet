@@ -7,49 +7,72 @@
 //       samples/*
 import ./addresses { Address }
 import ./problems { refuse_if_any }
+import ./spans { blanks }
 import ./tree
 
-const blanks = ascii_set(" \t")
+// `from` is the page as it's written, which may be an old address. `to` ends with its new name.
+pub data PageLine { line: Int, from: Address, to: Address }
 
-pub data Entry { line: Int, from: Address, to: Address }
+// A `folder/*` line, which carries what's in the folder `from` into the folder `to`.
+pub data CarryLine { line: Int, from: Address, to: Address }
+
+// A line that ends with / and has no line under it.
+pub data BareFolder { line: Int, item: Text }
 
 pub data Outline {
-  pages: List<Entry> = [],
-  folders: List<Entry> = [],             // the `folder/*` lines
-  bare_folders: List<(Int, Text)> = [],  // each line that ends with / and has no line under it
+  pages: List<PageLine> = [],
+  carries: List<CarryLine> = [],
+  bare_folders: List<BareFolder> = [],
 }
+
+// A line that isn't blank or a comment. `item` is what it says, without any comment after it.
+data Line { number: Int, indent: Str, item: Str }
 
 // The lines that share an indent, and the folder that they're in.
 data Level { indent: Text, folder: Address }
 
 data BadLine { reason: Text }
 
+pub fn line_name(number: Int) -> Text { "outline line {number}" }
+
+// Returns a problem or a note for the writer.
+pub fn about_line(number: Int, message: Str) -> Text { "{line_name(number)}: {message}" }
+
 pub fn parse(outline: Str) -> Outline {
   var parsed = Outline {}, problems = List<Text>(), levels = List<Level>()
   var just_opened: Address? = some([])
-  for index, line in outline.trim_prefix("\u{feff}").lines() {
-    item = without_comment(line).trim()
-    if item.is_empty() or item.starts_with("#") { continue }
+  lines = lines_in(outline)
+  for index, Line { number, indent, item } in lines {
     {
-      depth = levels.size
-      folder = folder_at(edit levels, line[..line.bytes.skip(0, blanks)], just_opened.take())
-      if levels.size > depth { _ = parsed.bare_folders.pop() }  // This line is under the last one.
+      folder = folder_at(edit levels, indent, just_opened.take())
       if item.strip_suffix("/") is some(path) {
         just_opened = folder  // If the name is bad, the lines below it are still checked.
         just_opened = folder + new_names(path)
-        parsed.bare_folders.push((index + 1, item))
+        has_line_under = lines.get(index + 1) is some(next) and next.indent.size > indent.size
+        if not has_line_under { parsed.bare_folders.push(BareFolder { line: number, item }) }
       } else if item.strip_suffix("/*") is some(path) {
-        parsed.folders.push(parse_folder(path, folder, index + 1))
+        parsed.carries.push(parse_carry(path, folder, number))
       } else {
-        parsed.pages.push(parse_page(item, folder, index + 1))
+        parsed.pages.push(parse_page(item, folder, number))
       }
     } catch BadLine(bad) {
-      problems.push("outline line {index + 1}: {bad.reason}")
+      problems.push(about_line(number, bad.reason))
     }
   }
 
   refuse_if_any(problems)
   parsed
+}
+
+fn lines_in(outline: Str) -> List<Line> {
+  var lines = List<Line>()
+  for index, line in outline.trim_prefix("\u{feff}").lines() {
+    item = without_comment(line).trim()
+    if item.is_empty() or item.starts_with("#") { continue }
+    lines.push(Line { number: index + 1, indent: line[..line.bytes.skip(0, blanks)], item })
+  }
+
+  lines
 }
 
 // A name may have a # in it, so a comment only begins after a whole folder or page, and a blank.
@@ -84,7 +107,7 @@ fn folder_at(edit levels: List<Level>, indent: Str, just_opened: Address?) -> Ad
   folder
 }
 
-fn parse_page(item: Str, folder: Address, line: Int) -> Entry {
+fn parse_page(item: Str, folder: Address, line: Int) -> PageLine {
   (path, renamed) = item.cut_text(" -> ")
   from = addresses.parse(path.trim().trim_prefix("./"))
   name = renamed?.trim() else addresses.name_of(from)
@@ -93,15 +116,15 @@ fn parse_page(item: Str, folder: Address, line: Int) -> Entry {
   }
 
   if name.has('/') { fail BadLine { reason: "the new name {name} has a / in it" } }
-  Entry { line, from, to: folder + new_names(name) }
+  PageLine { line, from, to: folder + new_names(name) }
 }
 
-fn parse_folder(path: Str, to: Address, line: Int) -> Entry {
+fn parse_carry(path: Str, to: Address, line: Int) -> CarryLine {
   if path is "" | "." {
     fail BadLine { reason: "{path}/* names all of DOCS, not a folder in it" }
   }
 
-  Entry { line, from: addresses.parse(path.trim_prefix("./")), to }
+  CarryLine { line, from: addresses.parse(path.trim_prefix("./")), to }
 }
 
 fn new_names(path: Str) -> Address {

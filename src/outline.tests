@@ -37,8 +37,10 @@ test "a comment may follow a page or a folder" {
 }
 
 test "a line that ends with /* names a folder in DOCS, and has nothing under it" {
-  expect parse("a/*\ng/\n  ./b/C #/*  # was c/").folders
-    == [Entry { line: 1, from: ["a"], to: [] }, Entry { line: 3, from: ["b", "C #"], to: ["g"] }]
+  expect parse("a/*\ng/\n  ./b/C #/*  # was c/").carries == [
+    CarryLine { line: 1, from: ["a"], to: [] },
+    CarryLine { line: 3, from: ["b", "C #"], to: ["g"] },
+  ]
   expect parse(each("*", "/*", "./*", "a/**", "a/*.pdf", "a/*\n  b.md")) fails Refusal { .. }
 }
 

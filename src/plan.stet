@@ -84,7 +84,7 @@ pub fn make(docs: Docs, outline_text: Str) -> Plan {
   earlier = redirects.read(docs.redirect_list, docs.tree)
   parsed = outline.parse(outline_text)
   listed = moves.find_pages(parsed.pages, docs.tree, earlier)
-  lines = carry.Lines(parsed.folders, docs.tree, earlier)
+  lines = carry.Lines(parsed.carries, docs.tree, earlier)
   before = Site(docs.tree, earlier)
   var all_pages = List<Page>()
   for address, text in docs.pages { all_pages.push(pages.read(address, text, before)) }
@@ -137,7 +137,7 @@ pub fn make(docs: Docs, outline_text: Str) -> Plan {
     + notes.on_reused_addresses(page_moves, earlier)
     + notes.on_hidden_pages(docs.redirect_list, later, page_moves, after.tree)
     + kept_folders.map((folder, page) => notes.on_kept_folder(folder, page))
-    + parsed.bare_folders.map(((line, item)) => notes.on_bare_folder(line, item))
+    + parsed.bare_folders.map(bare => notes.on_bare_folder(bare))
   emptied_folders =
     docs.tree.entries.keys().filter(address => is_gone_folder(address, docs.tree, after.tree))
   Plan { moves: moved, rewrites, emptied_folders, notes: all_notes }

@@ -4,8 +4,7 @@
 //     /setup/install.md /guide/install.md
 //     /faq.md /help.md#common-questions
 import ./addresses { Address, Route }
-import ./moves { Moves, address_after }
-import ./outline { Entry }
+import ./moves { Moves, Placement, address_after }
 import ./problems { refuse_if_any }
 import ./site { Site }
 import ./targets
@@ -128,7 +127,7 @@ pub fn updated(earlier: Redirects, page_moves: Moves, live: Set<Address>) -> Red
 }
 
 // Refuses if something else has the list's name, on any disk.
-pub fn check_name_is_free(after: Tree, carried: [Entry]) {
+pub fn check_name_is_free(after: Tree, carried: [Placement]) {
   for address, kind in after.entries {
     is_list = address == [file_name] and kind is :other_file
     if not is_list and tree.loose_key(address) == file_name {
@@ -183,7 +182,7 @@ pub fn check_inner_lists(lists: InnerLists, moved: Moves, before: Site) {
 }
 
 // Nor may a file take a short name, such as `/a.html`, by which one of them leads to a page.
-pub fn check_short_names(lists: InnerLists, carried: [Entry], before: Site) {
+pub fn check_short_names(lists: InnerLists, carried: [Placement], before: Site) {
   arrivals = Map.of(carried, entry => (entry.to, entry.from))
   var problems = Set<Text>()
   for folder, destinations in lists {
