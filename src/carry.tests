@@ -1,5 +1,6 @@
 import ./helpers { docs_of, new_text }
 import ./docs { Docs }
+import ./inner_lists
 import ./plan
 import ./problems { Refusal }
 
@@ -80,7 +81,7 @@ test "a file isn't carried away from a symbolic link or an inner list" {
   before.symlinks[["latest"]] = each("v/a/m.pdf", "v")
   expect outcome_for(before, "v/a/*")
     == ["v/a/m.pdf can't move, as the symbolic link latest leads to it"]
-  before.inner_lists[["v"]] = redirects.destinations_in("/old /a/m.pdf", ["v"])
+  before.inner_lists[["v"]] = inner_lists.destinations_in("/old /a/m.pdf", ["v"])
   expect outcome_for(before, "v/a/*")
     == ["v/a/m.pdf can't move, as a redirect in v/redirects.txt leads to it"]
 }
@@ -88,10 +89,10 @@ test "a file isn't carried away from a symbolic link or an inner list" {
 test "a file doesn't take an inner list's redirect from a page" {
   name = each("x", "x.html")
   var before = docs_of([("a/{name}", ""), ("v/x.md", "")])
-  before.inner_lists[["v"]] = redirects.destinations_in("/old /x.md\n/older /gone/{name}", ["v"])
+  before.inner_lists[["v"]] = inner_lists.destinations_in("/old /x.md\n/older /gone/{name}", ["v"])
   expect outcome_for(before, "v/\n  a/*") == ["a/{name} v/{name}"]
   expect outcome_for(before, "v/gone/\n  a/*") == ["a/{name} v/gone/{name}"]
-  before.inner_lists[["v"]] = redirects.destinations_in("/old /{name}", ["v"])
+  before.inner_lists[["v"]] = inner_lists.destinations_in("/old /{name}", ["v"])
   expect outcome_for(before, "v/\n  a/*") == [
     "a/{name} can't move to v/{name}: a redirect in v/redirects.txt leads to v/x.md by that name",
   ]

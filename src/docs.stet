@@ -3,9 +3,10 @@ import file_details
 import io
 import system
 import ./addresses { Address }
+import ./inner_lists { InnerLists }
 import ./mentions
 import ./problems { refusal }
-import ./redirects { InnerLists }
+import ./redirects
 import ./symlinks { Symlinks }
 import ./tree { Tree }
 
@@ -49,7 +50,7 @@ pub fn read(folder: io.Folder, home: Address) -> Docs {
       text = folder.read(entry.name)
       if addresses.name_of(address) == redirects.file_name {
         inner = addresses.folder_of(address)
-        docs.inner_lists[inner] = redirects.destinations_in(text.utf8_lossy(), inner)
+        docs.inner_lists[inner] = inner_lists.destinations_in(text.utf8_lossy(), inner)
       }
 
       docs.other_texts[address] = text

@@ -2,6 +2,7 @@
 import ./addresses { Address }
 import ./carry
 import ./docs { Docs }
+import ./inner_lists
 import ./journal { Change, FileChange }
 import ./mentions { Search }
 import ./moves { Moves }
@@ -70,7 +71,7 @@ pub fn make(docs: Docs, outline_text: Str) -> Plan {
 
   // No page moves away from a redirect in an inner list.
   claim if succeeds {
-    redirects.strands_none(docs.inner_lists, result.moves, docs.tree)
+    inner_lists.strands_none(docs.inner_lists, result.moves, docs.tree)
   }
 
   // A symbolic link, a special file or a skipped folder never moves.
@@ -101,12 +102,12 @@ pub fn make(docs: Docs, outline_text: Str) -> Plan {
   prove every file, _ in file_moves { not users.has(file) }
   lines.check_second_run(carried, parsed.pages, docs.tree)
   page_moves = moves.pages_among(file_moves, docs.tree)
-  redirects.check_inner_lists(docs.inner_lists, file_moves, before)
-  redirects.check_short_names(docs.inner_lists, carried, before)
+  inner_lists.check_none_stranded(docs.inner_lists, file_moves, before)
+  inner_lists.check_short_names(docs.inner_lists, carried, before)
   moved = moves.combined(file_moves, pictures.place(users, file_moves, docs.tree))
   prove every file, to in file_moves { moved.get(file) == to }
   prove every file, _ in moved { file_moves.has(file) or not docs.tree.is_page(file) }
-  prove redirects.strands_none(docs.inner_lists, moved, docs.tree)
+  prove inner_lists.strands_none(docs.inner_lists, moved, docs.tree)
   prove every file, _ in moved { docs.tree.is_file(file) }
   prove moves.land_apart(moved, docs.tree)
   symlinks.check_none_break(docs.symlinks, moved, docs.tree)

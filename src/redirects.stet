@@ -3,10 +3,9 @@
 //
 //     /setup/install.md /guide/install.md
 //     /faq.md /help.md#common-questions
-import ./addresses { Address, Route }
+import ./addresses { Address }
 import ./moves { Moves, Placement, address_after }
 import ./problems { refuse_if_any }
-import ./site { Site }
 import ./targets
 import ./tree { Tree }
 
@@ -17,10 +16,6 @@ pub data Destination { page: Address, heading: Text? = none }
 
 // Where each old address leads.
 pub type Redirects = Map<Address, Destination>
-
-// The destinations in each list that's in a folder inside DOCS, by that folder. They're given
-// from the top of DOCS.
-pub type InnerLists = Map<Address, List<Address>>
 
 data Redirect { from: Address, to: Destination }
 
@@ -137,69 +132,6 @@ pub fn check_name_is_free(after: Tree, carried: [Placement]) {
   }
 }
 
-// Reads a list that's in this folder. Lines that aren't redirects are ignored.
-pub fn destinations_in(list: Str, folder: [Text]) -> List<Address> {
-  list.lines().filter_map(line => folder + (try parse_line(line)).to.page)
-}
-
-spec fn all_stay(pages: [Address], moved: Moves, before: Tree) -> Bool {
-  every page in pages {
-    if page.size > 0 and before.is_page(page) { not moved.has(page) }
-  }
-}
-
-pub spec fn strands_none(lists: InnerLists, moved: Moves, before: Tree) -> Bool {
-  every _, destinations in lists { all_stay(destinations, moved, before) }
-}
-
-// An inner list is never edited, so the files that it leads to have to stay.
-pub fn check_inner_lists(lists: InnerLists, moved: Moves, before: Site) {
-  claim if succeeds { strands_none(lists, moved, before.tree) }
-
-  var problems = Set<Text>()
-  for folder, destinations in lists {
-    invariant if problems.is_empty() {
-      every done, files in lists { _rest.has(done) or all_stay(files, moved, before.tree) }
-    }
-
-    spec was_empty = problems.is_empty()
-    list = "{addresses.text(folder)}/{file_name}"
-    for at, to in destinations {
-      invariant if problems.is_empty() {
-        was_empty and all_stay(destinations[..at], moved, before.tree)
-      }
-
-      // In such a list, `/` can't mean a page that's beside its folder.
-      reach = before.look_up(Route { names: to }, prefers_folder: to == folder) else continue
-      file = reach.place.names
-      if moved.has(file) {
-        problems.add("{addresses.text(file)} can't move, as a redirect in {list} leads to it")
-      }
-    }
-  }
-
-  refuse_if_any(problems.keys())
-}
-
-// Nor may a file take a short name, such as `/a.html`, by which one of them leads to a page.
-pub fn check_short_names(lists: InnerLists, carried: [Placement], before: Site) {
-  arrivals = Map.of(carried, entry => (entry.to, entry.from))
-  var problems = Set<Text>()
-  for folder, destinations in lists {
-    for to in destinations {
-      file = arrivals.get(to) else continue
-      reach = before.look_up(Route { names: to }) else continue
-      if not before.tree.is_page(file) and before.tree.is_page(reach.place.names) {
-        list = "{addresses.text(folder)}/{file_name}"
-        reason = "a redirect in {list} leads to {addresses.text(reach.place.names)} by that name"
-        problems.add(moves.cannot_move(file, to, reason))
-      }
-    }
-  }
-
-  refuse_if_any(problems.keys())
-}
-
 // Returns the list with these redirects. Its comments and its order are kept.
 pub fn write(list: Str, redirects: Redirects) -> Text {
   line_break = if list.contains("\r\n") { "\r\n" } else { "\n" }
@@ -237,6 +169,9 @@ pub fn lines_kept(list: Str, redirects: Redirects) -> List<(Int, Text)> {
 
   kept
 }
+
+// Returns none if the line isn't a redirect.
+pub fn destination_on(line: Str) -> Destination? { (try parse_line(line)).to }
 
 fn is_comment(line: Str) -> Bool { line.is_blank() or line.trim().starts_with("#") }
 

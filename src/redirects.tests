@@ -1,4 +1,5 @@
 import ./helpers { docs_of, new_text }
+import ./inner_lists
 import ./plan
 import ./problems { Refusal }
 
@@ -111,7 +112,7 @@ test "a /* line may name a folded page's folder, and leaves the page that it was
 test "a redirect to a heading counts as one to its page, except in the outline" {
   expect plan_for("/old.md /a.md#b", "old.md -> a.md") fails Refusal { .. }
   expect list_after("/old.md /a.md#b\n", "a.md -> old.md") == "/a.md /old.md\n"
-  expect destinations_in("/x /a.md#b\n/y /b.md#", ["v"]) == [addresses.parse("v/a.md")]
+  expect inner_lists.destinations_in("/x /a.md#b\n/y /b.md#", ["v"]) == [addresses.parse("v/a.md")]
 }
 
 // With so few, the lines often share an address, chain and loop. The last three are pages.
