@@ -5,7 +5,7 @@ import ./mentions { Search }
 import ./moves { Moves }
 import ./outline { BareFolder, about_line }
 import ./pages { Page, PageLink, Status }
-import ./redirects { Redirects }
+import ./redirects { KeptLine, Redirects }
 import ./site { Reach, Site }
 import ./spans
 import ./targets { Target }
@@ -92,16 +92,16 @@ pub fn on_reused_addresses(page_moves: Moves, earlier: Redirects) -> List<Text> 
   notes
 }
 
-pub fn on_hidden_pages(list: Str, later: Redirects, page_moves: Moves, after: Tree) -> List<Text> {
-  if list.is_empty() { return [] }
+pub fn on_hidden_pages(kept_lines: [KeptLine], page_moves: Moves, after: Tree) -> List<Text> {
+  if kept_lines.is_empty() { return [] }
   var notes = List<Text>()
   arrivals = Set.of(page_moves.values())
   without_redirects = Site(after)
-  for (line, old_address) in redirects.lines_kept(list, later) {
+  for KeptLine { number, old_address } in kept_lines {
     target = targets.read(old_address, :markdown) else panic("an old address is a path")
     page = without_redirects.reach([redirects.file_name], target)?.place.names else continue
     if arrivals.has(page) {
-      notes.push("{redirects.file_name}:{line}: {old_address} may hide {text(page)}")
+      notes.push("{redirects.file_name}:{number}: {old_address} may hide {text(page)}")
     }
   }
 

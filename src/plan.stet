@@ -120,7 +120,9 @@ pub fn make(docs: Docs, outline_text: Str) -> Plan {
   redirects.check_name_is_free(tree_after, carried)
   later = redirects.updated(earlier, page_moves, tree_after.pages())
   list = redirects.write(docs.redirect_list, later)
-  if not list.is_empty() { tree_after.add([redirects.file_name], :other_file) }  // It may be new.
+
+  // It may be new.
+  if not list.text.is_empty() { tree_after.add([redirects.file_name], :other_file) }
   after = Site(tree_after, later)
 
   var rewrites = Map<Address, List<u8>>()
@@ -129,14 +131,14 @@ pub fn make(docs: Docs, outline_text: Str) -> Plan {
     if text != page.text { rewrites[page.address] = text }
   }
 
-  if list != docs.redirect_list { rewrites[[redirects.file_name]] = list.into_bytes() }
+  if list.text != docs.redirect_list { rewrites[[redirects.file_name]] = copy list.text.bytes }
 
   search = Search { moved, before, after }
   in_outline = Set.of(places.keys() + lines.pages_carried_earlier(earlier))
   all_notes = all_pages.flat_map(page => notes.on_page(page, in_outline, search))
     + notes.on_other_files(docs, search, outline_text)
     + notes.on_reused_addresses(page_moves, earlier)
-    + notes.on_hidden_pages(docs.redirect_list, later, page_moves, after.tree)
+    + notes.on_hidden_pages(list.kept_lines, page_moves, after.tree)
     + kept_folders.map((folder, page) => notes.on_kept_folder(folder, page))
     + parsed.bare_folders.map(bare => notes.on_bare_folder(bare))
   emptied_folders =

@@ -132,15 +132,22 @@ pub fn check_name_is_free(after: Tree, carried: [Placement]) {
   }
 }
 
+// A line of the old list that still has a redirect, and its old address as it's written there.
+pub data KeptLine { number: Int, old_address: Text }
+
+pub data NewList { text: Text, kept_lines: List<KeptLine> }
+
 // Returns the list with these redirects. Its comments and its order are kept.
-pub fn write(list: Str, redirects: Redirects) -> Text {
+pub fn write(list: Str, redirects: Redirects) -> NewList {
   line_break = if list.contains("\r\n") { "\r\n" } else { "\n" }
-  var lines = List<Text>(), written = Set<Address>()
-  for line in list.lines() {
+  var lines = List<Text>(), kept_lines = List<KeptLine>(), written = Set<Address>()
+  for index, line in list.lines() {
     if parse_line(line) is some(redirect) {
       to = redirects.get(redirect.from) else continue
+      old_address = line.words().list()[0]
       written.add(redirect.from)
-      lines.push(if to == redirect.to { "{line}" } else { "{line.words().list()[0]} {to.text()}" })
+      kept_lines.push(KeptLine { number: index + 1, old_address })
+      lines.push(if to == redirect.to { "{line}" } else { "{old_address} {to.text()}" })
     } else {
       lines.push(line)
     }
@@ -150,24 +157,8 @@ pub fn write(list: Str, redirects: Redirects) -> Text {
     if not written.has(from) { lines.push("{spell(from)} {to.text()}") }
   }
 
-  if lines == list.lines().map(line => copy line) {
-    list
-  } else {
-    lines.map(line => line + line_break).join("")
-  }
-}
-
-// Returns the number and the old address, as written, of each line that `write` keeps a redirect
-// on.
-pub fn lines_kept(list: Str, redirects: Redirects) -> List<(Int, Text)> {
-  var kept = List<(Int, Text)>()
-  for index, line in list.lines() {
-    if parse_line(line) is some(redirect) and redirects.has(redirect.from) {
-      kept.push((index + 1, line.words().list()[0]))
-    }
-  }
-
-  kept
+  if lines == list.lines().map(line => copy line) { return NewList { text: list, kept_lines } }
+  NewList { text: lines.map(line => line + line_break).join(""), kept_lines }
 }
 
 // Returns none if the line isn't a redirect.

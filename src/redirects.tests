@@ -181,7 +181,7 @@ test "a list is read as its chains lead, and written with just the redirects giv
       == Map.of(ends, ((from, end)) => (picked(from), end else panic("it has an end")))
   }
 
-  written = write(list, later)
+  written = write(list, later).text
   expect read(written, pages) == later
   expect written.lines().count(line => line == "# note") == hops.size
   expect written.lines().size == hops.size + later.size
