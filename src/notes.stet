@@ -1,7 +1,8 @@
 // What the writer may want to look at before applying a plan.
 import ./addresses { Address, text }
+import ./comparison { Comparison }
 import ./docs { Docs }
-import ./mentions { Search }
+import ./mentions
 import ./moves { Moves }
 import ./outline { BareFolder, about_line }
 import ./pages { Page, PageLink, Status }
@@ -11,7 +12,7 @@ import ./spans
 import ./targets { Target }
 import ./tree { Tree }
 
-pub fn on_page(page: Page, in_outline: Set<Address>, search: Search) -> List<Text> {
+pub fn on_page(page: Page, in_outline: Set<Address>, sites: Comparison) -> List<Text> {
   var notes = List<Text>()
   if not in_outline.has(page.address) {
     notes.push("{text(page.address)} isn't in the outline, and stays")
@@ -23,13 +24,13 @@ pub fn on_page(page: Page, in_outline: Set<Address>, search: Search) -> List<Tex
 
   paths = page.links.filter(each_link => each_link.status is not :not_a_path)
   skipped = paths.map(each_link => each_link.link.span)
-  notes + on_links(page, search) + search.notes_on(page.address, page.text, skipped)
+  notes + on_links(page, sites) + mentions.notes_on(page.address, page.text, skipped, sites)
 }
 
-fn on_links(page: Page, search: Search) -> List<Text> {
+fn on_links(page: Page, sites: Comparison) -> List<Text> {
   var notes = List<Text>(), line = 1, at: Size = 0
   for PageLink { link, status, .. } in page.links {
-    for remark in remarks_on(page.address, status, search) {
+    for remark in remarks_on(page.address, status, sites) {
       line += spans.split_lines(page.text[at..link.span.start]).size - 1
       at = link.span.start
       notes.push("{text(page.address)}:{line}: {link.span.of(page.text).utf8_lossy()} {remark}")
@@ -40,42 +41,42 @@ fn on_links(page: Page, search: Search) -> List<Text> {
 }
 
 // Returns what there is to say of a link on this page.
-fn remarks_on(page: Address, status: Status, search: Search) -> List<Text> {
+fn remarks_on(page: Address, status: Status, sites: Comparison) -> List<Text> {
   match status {
     :not_a_path => []
     :broken(target) => {
-      remarks = on_published_address(page, target, search) + on_revival(page, target, search)
+      remarks = on_published_address(page, target, sites) + on_revival(page, target, sites)
       if remarks.is_empty() { ["reaches no file, and is left as it is"] } else { remarks }
     }
-    :working(target, reach) if reach.place.ups > 0 => on_published_address(page, target, search)
-    :working(_, reach) => on_page_passed_over(reach, search)
+    :working(target, reach) if reach.place.ups > 0 => on_published_address(page, target, sites)
+    :working(_, reach) => on_page_passed_over(reach, sites)
   }
 }
 
-fn on_page_passed_over(reach: Reach, search: Search) -> List<Text> {
+fn on_page_passed_over(reach: Reach, sites: Comparison) -> List<Text> {
   page = reach.passed_page else return []
-  if search.moved.has(page) { ["is taken to mean the folder, not {text(page)}"] } else { [] }
+  if sites.moved.has(page) { ["is taken to mean the folder, not {text(page)}"] } else { [] }
 }
 
-fn on_published_address(page: Address, target: Target, search: Search) -> List<Text> {
-  file = search.before.reach_if_published(page, target) else return []
-  if not search.moved.has(page) and not search.moved.has(file) { return [] }
+fn on_published_address(page: Address, target: Target, sites: Comparison) -> List<Text> {
+  file = sites.before.reach_if_published(page, target) else return []
+  if not sites.moved.has(page) and not sites.moved.has(file) { return [] }
   ["may mean {text(file)} on a published site, so check it"]
 }
 
 // A place behind a symbolic link counts, since the next run will take it for a file.
-fn on_revival(page: Address, target: Target, search: Search) -> List<Text> {
-  reach = search.after.reach(moves.address_after(search.moved, page), target) else return []
-  if reach.place.ups > 0 or search.after.tree.is_folder(reach.place.names) { return [] }
+fn on_revival(page: Address, target: Target, sites: Comparison) -> List<Text> {
+  reach = sites.after.reach(moves.address_after(sites.moved, page), target) else return []
+  if reach.place.ups > 0 or sites.after.tree.is_folder(reach.place.names) { return [] }
   ["reaches no file, but will reach {text(reach.place.names)}"]
 }
 
-pub fn on_other_files(before: Docs, search: Search, outline_text: Str) -> List<Text> {
+pub fn on_other_files(before: Docs, sites: Comparison, outline_text: Str) -> List<Text> {
   var notes = before.symlinks.map(
     (symlink, _) => "{text(symlink)} is a symbolic link, so any page behind it isn't read"
   )
   for file, contents in before.other_texts {
-    if contents != outline_text.bytes { notes.append(search.notes_on(file, contents, [])) }
+    if contents != outline_text.bytes { notes.append(mentions.notes_on(file, contents, [], sites)) }
   }
 
   notes

@@ -1,10 +1,10 @@
 // Works out everything that a run will do, without touching the disk.
 import ./addresses { Address }
 import ./carry
+import ./comparison { Comparison }
 import ./docs { Docs }
 import ./inner_lists
 import ./journal { Change, FileChange }
-import ./mentions { Search }
 import ./moves { Moves }
 import ./notes
 import ./outline
@@ -133,10 +133,10 @@ pub fn make(docs: Docs, outline_text: Str) -> Plan {
 
   if list.text != docs.redirect_list { rewrites[[redirects.file_name]] = copy list.text.bytes }
 
-  search = Search { moved, before, after }
+  sites = Comparison { moved, before, after }
   in_outline = Set.of(places.keys() + lines.pages_carried_earlier(earlier))
-  all_notes = all_pages.flat_map(page => notes.on_page(page, in_outline, search))
-    + notes.on_other_files(docs, search, outline_text)
+  all_notes = all_pages.flat_map(page => notes.on_page(page, in_outline, sites))
+    + notes.on_other_files(docs, sites, outline_text)
     + notes.on_reused_addresses(page_moves, earlier)
     + notes.on_hidden_pages(list.kept_lines, page_moves, after.tree)
     + kept_folders.map((folder, page) => notes.on_kept_folder(folder, page))
