@@ -1,6 +1,6 @@
 // Works out everything that a run will do, without touching the disk.
 import ./addresses { Address }
-import ./carry
+import ./choice { Choice, Request }
 import ./comparison { Comparison }
 import ./docs { Docs }
 import ./inner_lists
@@ -12,7 +12,6 @@ import ./pages { Page }
 import ./pictures
 import ./redirects
 import ./site { Site }
-import ./symlinks
 import ./tree { Tree }
 
 pub data Plan {
@@ -83,42 +82,21 @@ pub fn make(docs: Docs, outline_text: Str) -> Plan {
   claim if succeeds { moves.land_apart(result.moves, docs.tree) }
 
   earlier = redirects.read(docs.redirect_list, docs.tree)
-  parsed = outline.parse(outline_text)
-  listed = moves.find_pages(parsed.pages, docs.tree, earlier)
-  lines = carry.Lines(parsed.carries, docs.tree, earlier)
+  request = Request(outline_text, docs.tree, earlier)
   before = Site(docs.tree, earlier)
-  var all_pages = List<Page>()
-  for address, text in docs.pages { all_pages.push(pages.read(address, text, before)) }
+  all_pages = docs.pages.map((address, text) => pages.read(address, text, before))
+  choice = Choice(request, all_pages, docs.tree)
+  choice.check(request, docs, before)
+  prove inner_lists.strands_none(docs.inner_lists, choice.all_moves, docs.tree)
 
-  users = pictures.find_users(all_pages, docs.tree)
-  carried = lines.files(docs.tree, listed, users)
-
-  // The outline's files and the used pictures are apart, so combining their moves loses neither's.
-  prove every entry in listed + carried { not users.has(entry.from) }
-  prove every entry in listed + carried { entry.to == entry.from or docs.tree.is_file(entry.from) }
-  places = moves.places_in_outline(listed + carried)
-  prove every file, _ in places { not users.has(file) }
-  file_moves = moves.of_files(places, docs.tree, users)
-  prove every file, _ in file_moves { not users.has(file) }
-  lines.check_second_run(carried, parsed.pages, docs.tree)
-  page_moves = moves.pages_among(file_moves, docs.tree)
-  inner_lists.check_none_stranded(docs.inner_lists, file_moves, before)
-  inner_lists.check_short_names(docs.inner_lists, carried, before)
-  moved = moves.combined(file_moves, pictures.place(users, file_moves, docs.tree))
-  prove every file, to in file_moves { moved.get(file) == to }
-  prove every file, _ in moved { file_moves.has(file) or not docs.tree.is_page(file) }
-  prove inner_lists.strands_none(docs.inner_lists, moved, docs.tree)
-  prove every file, _ in moved { docs.tree.is_file(file) }
-  prove moves.land_apart(moved, docs.tree)
-  symlinks.check_none_break(docs.symlinks, moved, docs.tree)
-
-  var tree_after = moves.tree_after(moved, docs.tree)
-  followed = moves.combined(moved, lines.folder_moves(carried, tree_after))
+  var tree_after = moves.tree_after(choice.all_moves, docs.tree)
+  followed =
+    moves.combined(choice.all_moves, request.carry_lines.folder_moves(choice.carried, tree_after))
   kept_folders = linked_folders_left_empty(all_pages, followed, docs.tree, tree_after)
   for folder, _ in kept_folders { tree_after.add(folder, :folder) }
-  moves.check_new_folders(docs.tree, tree_after, carried)
-  redirects.check_name_is_free(tree_after, carried)
-  later = redirects.updated(earlier, page_moves, tree_after.pages())
+  moves.check_new_folders(docs.tree, tree_after, choice.carried)
+  redirects.check_name_is_free(tree_after, choice.carried)
+  later = redirects.updated(earlier, choice.page_moves, tree_after.pages())
   list = redirects.write(docs.redirect_list, later)
 
   // It may be new.
@@ -133,17 +111,18 @@ pub fn make(docs: Docs, outline_text: Str) -> Plan {
 
   if list.text != docs.redirect_list { rewrites[[redirects.file_name]] = copy list.text.bytes }
 
-  sites = Comparison { moved, before, after }
-  in_outline = Set.of(places.keys() + lines.pages_carried_earlier(earlier))
+  sites = Comparison { moved: choice.all_moves, before, after }
+  placed = (request.listed + choice.carried).map(placement => copy placement.from)
+  in_outline = Set.of(placed + request.carry_lines.pages_carried_earlier(earlier))
   all_notes = all_pages.flat_map(page => notes.on_page(page, in_outline, sites))
     + notes.on_other_files(docs, sites, outline_text)
-    + notes.on_reused_addresses(page_moves, earlier)
-    + notes.on_hidden_pages(list.kept_lines, page_moves, after.tree)
+    + notes.on_reused_addresses(choice.page_moves, earlier)
+    + notes.on_hidden_pages(list.kept_lines, choice.page_moves, after.tree)
     + kept_folders.map((folder, page) => notes.on_kept_folder(folder, page))
-    + parsed.bare_folders.map(bare => notes.on_bare_folder(bare))
+    + request.outline.bare_folders.map(bare => notes.on_bare_folder(bare))
   emptied_folders =
     docs.tree.entries.keys().filter(address => is_gone_folder(address, docs.tree, after.tree))
-  Plan { moves: moved, rewrites, emptied_folders, notes: all_notes }
+  Plan { moves: choice.all_moves, rewrites, emptied_folders, notes: all_notes }
 }
 
 fn is_gone_folder(address: Address, before: Tree, after: Tree) -> Bool {

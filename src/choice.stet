@@ -1,0 +1,75 @@
+// Chooses where every file goes, and refuses the moves that would break something.
+import ./carry { Lines }
+import ./docs { Docs }
+import ./inner_lists
+import ./moves { Moves, Placement }
+import ./outline { Outline }
+import ./pages { Page }
+import ./pictures
+import ./redirects { Redirects }
+import ./site { Site }
+import ./symlinks
+import ./tree { Tree }
+
+// An outline whose pages and folders have been found in the documentation.
+pub data Request {
+  outline: Outline,
+  listed: List<Placement>,  // the pages that have lines of their own
+  carry_lines: Lines,
+}
+
+pub fn Request.new(outline_text: Str, before: Tree, earlier: Redirects) -> Request {
+  parsed = outline.parse(outline_text)
+  listed = moves.find_pages(parsed.pages, before, earlier)
+  carry_lines = Lines(parsed.carries, before, earlier)
+  Request { outline: parsed, listed, carry_lines }
+}
+
+// Each set of moves includes the one above it.
+pub data Choice {
+  carried: List<Placement>,  // the files that `folder/*` lines decide for, even if they stay
+  page_moves: Moves,         // These get redirects.
+  outline_moves: Moves,      // with the other files that are carried
+  all_moves: Moves,          // with the pictures that are placed by their users
+}
+
+// Refuses if a file can't be carried, or if there's no room for one.
+pub fn Choice.new(request: Request, all_pages: [Page], before: Tree) -> Choice {
+  proved require every page in request.listed { before.is_page(page.from) }
+
+  // The pictures' moves add no page to the outline's.
+  claim if succeeds {
+    every file, _ in result.all_moves { result.outline_moves.has(file) or not before.is_page(file) }
+  }
+
+  users = pictures.find_users(all_pages, before)
+  carried = request.carry_lines.files(before, request.listed, users)
+  placements = request.listed + carried
+
+  // The outline's files and the used pictures are apart, so combining their moves loses neither's.
+  prove every entry in placements { not users.has(entry.from) }
+  prove every entry in placements { entry.to == entry.from or before.is_file(entry.from) }
+  places = moves.places_in_outline(placements)
+  prove every file, _ in places { not users.has(file) }
+  outline_moves = moves.of_files(places, before, users)
+  prove every file, _ in outline_moves { not users.has(file) }
+  page_moves = moves.pages_among(outline_moves, before)
+  all_moves = moves.combined(outline_moves, pictures.place(users, outline_moves, before))
+  prove every file, to in outline_moves { all_moves.get(file) == to }
+  prove every file, _ in all_moves { before.is_file(file) }
+  prove moves.land_apart(all_moves, before)
+  Choice { carried, page_moves, outline_moves, all_moves }
+}
+
+// Refuses if a second run would carry a file on, or if an inner list or a symbolic link would
+// break.
+pub fn Choice.check(self, request: Request, docs: Docs, before: Site) {
+  claim if succeeds {
+    inner_lists.strands_none(docs.inner_lists, @outline_moves, before.tree)
+  }
+
+  request.carry_lines.check_second_run(@carried, request.outline.pages, docs.tree)
+  inner_lists.check_none_stranded(docs.inner_lists, @outline_moves, before)
+  inner_lists.check_short_names(docs.inner_lists, @carried, before)
+  symlinks.check_none_break(docs.symlinks, @all_moves, docs.tree)
+}
