@@ -71,7 +71,7 @@ pub fn Lines.files(self, before: Tree, listed: [Placement], used: Users) -> List
 
 // Returns the new address of each folder that links follow. Its line carries a file out of it, and
 // it holds none afterward.
-pub fn Lines.folder_moves(self, carried: [Placement], after: Tree) -> Moves {
+pub fn Lines.followed_folders(self, carried: [Placement], after: Tree) -> Moves {
   var folders = Moves()
   if carried.is_empty() { return folders }
   occupied = addresses.folders_above(after.entries.keys().filter(file => not after.is_folder(file)))

@@ -55,25 +55,26 @@ pub fn Page.places_reached(self) -> Set<Address> {
 }
 
 // Returns what a link has to reach once the moves are made.
-pub fn reach_after(moved: Moves, take reach: Reach) -> Reach {
+pub fn reach_after(new_addresses: Moves, take reach: Reach) -> Reach {
   if reach.place.ups == 0 {
-    reach.place.names = moves.address_after(moved, reach.place.names)
+    reach.place.names = moves.address_after(new_addresses, reach.place.names)
   }
 
   reach
 }
 
-// Returns the page's new text. A link that still works is left as it's written. `moved` also has
-// the folders that links follow. A link that relied on a redirect gets the heading that it gave.
-pub fn Page.repaired(self, moved: Moves, after: Site) -> List<u8> {
-  claim if succeeds { @is_repaired_by(result, moved, after) }
+// Returns the page's new text. A link that still works is left as it's written, and one that relied
+// on a redirect gets the heading that it gave. `new_addresses` has the files that move, and the
+// folders that links follow.
+pub fn Page.repaired(self, new_addresses: Moves, after: Site) -> List<u8> {
+  claim if succeeds { @is_repaired_by(result, new_addresses, after) }
 
-  address = moves.address_after(moved, @address)
+  address = moves.address_after(new_addresses, @address)
   is_utf8 = @text.utf8() is not none
   var changes = List<Edit>()
   for PageLink { link, status, exit } in @links {
     :working(target, reach) = status else continue
-    wanted = reach_after(moved, reach)
+    wanted = reach_after(new_addresses, reach)
     if not after.leads_to(address, target, wanted) {
       path = exit?.path_from(address, target) else spelling.path_to(after, address, wanted, target)
       size = exit?.offset else target.path_size
@@ -92,7 +93,7 @@ pub fn Page.repaired(self, moved: Moves, after: Site) -> List<u8> {
   }
 
   text = edits.apply(@text, changes)
-  if not @is_repaired_by(text, moved, after) {
+  if not @is_repaired_by(text, new_addresses, after) {
     fail refusal("{addresses.text(@address)} has a link that can't be rewritten safely")
   }
 
@@ -112,8 +113,8 @@ fn heading_span(page: [u8], link: Link) -> Span {
 // Reads the new text from scratch. It must have the same links, each working one must reach the
 // same file and heading, and every byte must be the same apart from those links' paths up to
 // their exits, and the headings that redirects gave them.
-fn Page.is_repaired_by(self, text: [u8], moved: Moves, after: Site) -> Bool {
-  address = moves.address_after(moved, @address)
+fn Page.is_repaired_by(self, text: [u8], new_addresses: Moves, after: Site) -> Bool {
+  address = moves.address_after(new_addresses, @address)
   is_utf8 = @text.utf8() is not none
   new_links = links.find(text)
   if new_links.size != @links.size { return false }
@@ -123,7 +124,7 @@ fn Page.is_repaired_by(self, text: [u8], moved: Moves, after: Site) -> Bool {
     :working(target, reach) = status else continue
     span = new_links[index].span
     new_target = targets.read(span.of(text), new_links[index].syntax) else return false
-    if not after.leads_to(address, new_target, reach_after(moved, reach)) { return false }
+    if not after.leads_to(address, new_target, reach_after(new_addresses, reach)) { return false }
     if @text[old_at..link.span.start] != text[new_at..span.start] { return false }
     old_at = link.span.start + target.path_size
     new_at = span.start + new_target.path_size

@@ -3,6 +3,7 @@ import ./addresses { Address }
 import ./choice { Choice, Request }
 import ./comparison { Comparison }
 import ./docs { Docs }
+import ./folders { KeptFolders }
 import ./inner_lists
 import ./journal { Change, FileChange }
 import ./moves { Moves }
@@ -10,13 +11,16 @@ import ./notes
 import ./outline
 import ./pages { Page }
 import ./pictures
-import ./redirects
+import ./redirects { NewList }
 import ./site { Site }
 import ./tree { Tree }
 
+// The new text of each file that changes, by its old address.
+pub type Rewrites = Map<Address, List<u8>>
+
 pub data Plan {
   moves: Moves,
-  rewrites: Map<Address, List<u8>>,  // the new text of each file that changes, by its old address
+  rewrites: Rewrites,
   emptied_folders: List<Address>,
   notes: List<Text>,  // what the writer may want to look at
 }
@@ -89,26 +93,17 @@ pub fn make(docs: Docs, outline_text: Str) -> Plan {
   choice.check(request, docs, before)
   prove inner_lists.strands_none(docs.inner_lists, choice.all_moves, docs.tree)
 
-  var tree_after = moves.tree_after(choice.all_moves, docs.tree)
-  followed =
-    moves.combined(choice.all_moves, request.carry_lines.folder_moves(choice.carried, tree_after))
-  kept_folders = linked_folders_left_empty(all_pages, followed, docs.tree, tree_after)
-  for folder, _ in kept_folders { tree_after.add(folder, :folder) }
-  moves.check_new_folders(docs.tree, tree_after, choice.carried)
-  redirects.check_name_is_free(tree_after, choice.carried)
-  later = redirects.updated(earlier, choice.page_moves, tree_after.pages())
+  moved_tree = moves.tree_after(choice.all_moves, docs.tree)
+  later = redirects.updated(earlier, choice.page_moves, moved_tree.pages())
   list = redirects.write(docs.redirect_list, later)
+  followed_folders = request.carry_lines.followed_folders(choice.carried, moved_tree)
+  kept_folders = folders.kept(all_pages, followed_folders, docs.tree, moved_tree)
+  after = Site(completed(moved_tree, kept_folders, list), later)
+  moves.check_new_folders(docs.tree, after.tree, choice.carried)
+  redirects.check_name_is_free(after.tree, choice.carried)
 
-  // It may be new.
-  if not list.text.is_empty() { tree_after.add([redirects.file_name], :other_file) }
-  after = Site(tree_after, later)
-
-  var rewrites = Map<Address, List<u8>>()
-  for page in all_pages {
-    text = page.repaired(followed, after)
-    if text != page.text { rewrites[page.address] = text }
-  }
-
+  new_addresses = moves.combined(choice.all_moves, followed_folders)
+  var rewrites = repaired_pages(all_pages, new_addresses, after)
   if list.text != docs.redirect_list { rewrites[[redirects.file_name]] = copy list.text.bytes }
 
   sites = Comparison { moved: choice.all_moves, before, after }
@@ -120,33 +115,30 @@ pub fn make(docs: Docs, outline_text: Str) -> Plan {
     + notes.on_hidden_pages(list.kept_lines, choice.page_moves, after.tree)
     + kept_folders.map((folder, page) => notes.on_kept_folder(folder, page))
     + request.outline.bare_folders.map(bare => notes.on_bare_folder(bare))
-  emptied_folders =
-    docs.tree.entries.keys().filter(address => is_gone_folder(address, docs.tree, after.tree))
+  emptied_folders = folders.removed(docs.tree, after.tree)
   Plan { moves: choice.all_moves, rewrites, emptied_folders, notes: all_notes }
 }
 
-fn is_gone_folder(address: Address, before: Tree, after: Tree) -> Bool {
-  before.entries.get(address) is some(:folder) and not after.entries.has(address)
-}
+// Adds what will be there though no move puts it there.
+fn completed(take moved_tree: Tree, kept: KeptFolders, list: NewList) -> Tree {
+  for folder, _ in kept { moved_tree.add(folder, :folder) }
 
-// A link to a folder with no index page has nothing to follow unless the folder is carried, so any
-// other has to stay. Returns each such folder, with a page that links to it.
-fn linked_folders_left_empty(
-  all_pages: [Page],
-  followed: Moves,
-  before: Tree,
-  after: Tree,
-) -> Map<Address, Address> {
-  var folders = Map<Address, Address>()
-  for page in all_pages {
-    for place in page.places_reached() {
-      if is_gone_folder(place, before, after) and not followed.has(place) {
-        folders[place] = page.address
-      }
-    }
+  // Anything else that has the list's name is left for `check_name_is_free` to refuse.
+  if not list.text.is_empty() and not moved_tree.entries.has([redirects.file_name]) {
+    moved_tree.add([redirects.file_name], :other_file)
   }
 
-  folders
+  moved_tree
+}
+
+fn repaired_pages(all_pages: [Page], new_addresses: Moves, after: Site) -> Rewrites {
+  var rewrites = Rewrites()
+  for page in all_pages {
+    text = page.repaired(new_addresses, after)
+    if text != page.text { rewrites[page.address] = text }
+  }
+
+  rewrites
 }
 
 pub fn Plan.is_empty(self) -> Bool { @moves.is_empty() and @rewrites.is_empty() }
