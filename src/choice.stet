@@ -13,6 +13,7 @@ import ./tree { Tree }
 
 // An outline whose pages and folders have been found in the documentation.
 pub data Request {
+  outline_text: Str,
   outline: Outline,
   listed: List<Placement>,  // the pages that have lines of their own
   carry_lines: Lines,
@@ -22,7 +23,7 @@ pub fn Request.new(outline_text: Str, before: Tree, earlier: Redirects) -> Reque
   parsed = outline.parse(outline_text)
   listed = moves.find_pages(parsed.pages, before, earlier)
   carry_lines = Lines(parsed.carries, before, earlier)
-  Request { outline: parsed, listed, carry_lines }
+  Request { outline_text, outline: parsed, listed, carry_lines }
 }
 
 // Each set of moves includes the one above it.

@@ -1,18 +1,47 @@
 // What the writer may want to look at before applying a plan.
 import ./addresses { Address, text }
+import ./choice { Choice, Request }
 import ./comparison { Comparison }
 import ./docs { Docs }
+import ./folders { KeptFolders }
 import ./mentions
 import ./moves { Moves }
 import ./outline { BareFolder, about_line }
 import ./pages { Page, PageLink, Status }
-import ./redirects { KeptLine, Redirects }
+import ./redirects { KeptLine, NewList, Redirects }
 import ./site { Reach, Site }
 import ./spans
 import ./targets { Target }
 import ./tree { Tree }
 
-pub fn on_page(page: Page, in_outline: Set<Address>, sites: Comparison) -> List<Text> {
+// Returns every note, in the order that the preview shows them.
+pub fn gather(
+  before: Docs,
+  all_pages: [Page],
+  request: Request,
+  choice: Choice,
+  list: NewList,
+  kept_folders: KeptFolders,
+  sites: Comparison,
+) -> List<Text> {
+  in_outline = files_in_outline(request, choice, sites.before.redirects)
+  all_pages.flat_map(page => on_page(page, in_outline, sites))
+    + on_other_files(before, sites, request.outline_text)
+    + on_reused_addresses(choice.page_moves, sites.before.redirects)
+    + on_hidden_pages(list.kept_lines, choice.page_moves, sites.after.tree)
+    + kept_folders.map((folder, page) => on_kept_folder(folder, page))
+    + request.outline.bare_folders.map(bare => on_bare_folder(bare))
+}
+
+// A `folder/*` line also covers the pages that it carried in an earlier run.
+fn files_in_outline(request: Request, choice: Choice, earlier: Redirects) -> Set<Address> {
+  var files = Set.of(request.carry_lines.pages_carried_earlier(earlier))
+  for placement in request.listed { files.add(placement.from) }
+  for placement in choice.carried { files.add(placement.from) }
+  files
+}
+
+fn on_page(page: Page, in_outline: Set<Address>, sites: Comparison) -> List<Text> {
   var notes = List<Text>()
   if not in_outline.has(page.address) {
     notes.push("{text(page.address)} isn't in the outline, and stays")
@@ -71,7 +100,7 @@ fn on_revival(page: Address, target: Target, sites: Comparison) -> List<Text> {
   ["reaches no file, but will reach {text(reach.place.names)}"]
 }
 
-pub fn on_other_files(before: Docs, sites: Comparison, outline_text: Str) -> List<Text> {
+fn on_other_files(before: Docs, sites: Comparison, outline_text: Str) -> List<Text> {
   var notes = before.symlinks.map(
     (symlink, _) => "{text(symlink)} is a symbolic link, so any page behind it isn't read"
   )
@@ -82,7 +111,7 @@ pub fn on_other_files(before: Docs, sites: Comparison, outline_text: Str) -> Lis
   notes
 }
 
-pub fn on_reused_addresses(page_moves: Moves, earlier: Redirects) -> List<Text> {
+fn on_reused_addresses(page_moves: Moves, earlier: Redirects) -> List<Text> {
   var notes = List<Text>()
   for from, to in page_moves {
     if page_moves.has(to) or (earlier.get(to) is some(led_to) and led_to.page != from) {
@@ -93,7 +122,7 @@ pub fn on_reused_addresses(page_moves: Moves, earlier: Redirects) -> List<Text> 
   notes
 }
 
-pub fn on_hidden_pages(kept_lines: [KeptLine], page_moves: Moves, after: Tree) -> List<Text> {
+fn on_hidden_pages(kept_lines: [KeptLine], page_moves: Moves, after: Tree) -> List<Text> {
   if kept_lines.is_empty() { return [] }
   var notes = List<Text>()
   arrivals = Set.of(page_moves.values())
@@ -109,10 +138,10 @@ pub fn on_hidden_pages(kept_lines: [KeptLine], page_moves: Moves, after: Tree) -
   notes
 }
 
-pub fn on_kept_folder(folder: Address, page: Address) -> Text {
+fn on_kept_folder(folder: Address, page: Address) -> Text {
   "{text(page)} links to the folder {text(folder)}, which will be empty"
 }
 
-pub fn on_bare_folder(bare: BareFolder) -> Text {
+fn on_bare_folder(bare: BareFolder) -> Text {
   about_line(bare.line, "nothing is listed under {bare.item}")
 }

@@ -107,14 +107,7 @@ pub fn make(docs: Docs, outline_text: Str) -> Plan {
   if list.text != docs.redirect_list { rewrites[[redirects.file_name]] = copy list.text.bytes }
 
   sites = Comparison { moved: choice.all_moves, before, after }
-  placed = (request.listed + choice.carried).map(placement => copy placement.from)
-  in_outline = Set.of(placed + request.carry_lines.pages_carried_earlier(earlier))
-  all_notes = all_pages.flat_map(page => notes.on_page(page, in_outline, sites))
-    + notes.on_other_files(docs, sites, outline_text)
-    + notes.on_reused_addresses(choice.page_moves, earlier)
-    + notes.on_hidden_pages(list.kept_lines, choice.page_moves, after.tree)
-    + kept_folders.map((folder, page) => notes.on_kept_folder(folder, page))
-    + request.outline.bare_folders.map(bare => notes.on_bare_folder(bare))
+  all_notes = notes.gather(docs, all_pages, request, choice, list, kept_folders, sites)
   emptied_folders = folders.removed(docs.tree, after.tree)
   Plan { moves: choice.all_moves, rewrites, emptied_folders, notes: all_notes }
 }

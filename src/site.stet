@@ -26,7 +26,7 @@ data Reading { place: Route, height: Size }
 
 pub type Site {
   pub readonly tree: Tree,
-  redirects: Redirects,
+  pub readonly redirects: Redirects,
   by_loose_key: Map<Text, List<Address>>,
 }
 
