@@ -26,51 +26,50 @@ pub fn Request.new(outline_text: Str, before: Tree, earlier: Redirects) -> Reque
   Request { outline_text, outline: parsed, listed, carry_lines }
 }
 
-// Each set of moves includes the one above it.
 pub data Choice {
   carried: List<Placement>,  // the files that `folder/*` lines decide for, even if they stay
-  page_moves: Moves,         // These get redirects.
-  outline_moves: Moves,      // with the other files that are carried
-  all_moves: Moves,          // with the pictures that are placed by their users
+  all_moves: Moves,          // of pages, carried files and pictures
+  page_moves: Moves,         // just the pages among those, which get redirects
 }
 
-// Refuses if a file can't be carried, or if there's no room for one.
-pub fn Choice.new(request: Request, all_pages: [Page], before: Tree) -> Choice {
-  proved require every page in request.listed { before.is_page(page.from) }
+// Refuses if there's no room for a file, if a second run would carry one on, or if an inner list or
+// a symbolic link would break.
+pub fn Choice.new(request: Request, all_pages: [Page], docs: Docs, before: Site) -> Choice {
+  proved require every page in request.listed { before.tree.is_page(page.from) }
 
-  // The pictures' moves add no page to the outline's.
+  // `plan.make` claims the same of the whole plan, and says what they mean.
   claim if succeeds {
-    every file, _ in result.all_moves { result.outline_moves.has(file) or not before.is_page(file) }
+    inner_lists.strands_none(docs.inner_lists, result.all_moves, before.tree)
   }
 
-  users = pictures.find_users(all_pages, before)
-  carried = request.carry_lines.files(before, request.listed, users)
+  claim if succeeds {
+    every file, _ in result.all_moves { before.tree.is_file(file) }
+  }
+
+  claim if succeeds { moves.land_apart(result.all_moves, before.tree) }
+
+  users = pictures.find_users(all_pages, before.tree)
+  carried = request.carry_lines.files(before.tree, request.listed, users)
   placements = request.listed + carried
 
   // The outline's files and the used pictures are apart, so combining their moves loses neither's.
   prove every entry in placements { not users.has(entry.from) }
-  prove every entry in placements { entry.to == entry.from or before.is_file(entry.from) }
+  prove every entry in placements { entry.to == entry.from or before.tree.is_file(entry.from) }
   places = moves.places_in_outline(placements)
   prove every file, _ in places { not users.has(file) }
-  outline_moves = moves.of_files(places, before, users)
+  outline_moves = moves.of_files(places, before.tree, users)
   prove every file, _ in outline_moves { not users.has(file) }
-  page_moves = moves.pages_among(outline_moves, before)
-  all_moves = moves.combined(outline_moves, pictures.place(users, outline_moves, before))
+
+  request.carry_lines.check_second_run(carried, request.outline.pages, before.tree)
+  inner_lists.check_none_stranded(docs.inner_lists, outline_moves, before)
+  inner_lists.check_short_names(docs.inner_lists, carried, before)
+
+  all_moves = moves.combined(outline_moves, pictures.place(users, outline_moves, before.tree))
   prove every file, to in outline_moves { all_moves.get(file) == to }
-  prove every file, _ in all_moves { before.is_file(file) }
-  prove moves.land_apart(all_moves, before)
-  Choice { carried, page_moves, outline_moves, all_moves }
-}
-
-// Refuses if a second run would carry a file on, or if an inner list or a symbolic link would
-// break.
-pub fn Choice.check(self, request: Request, docs: Docs, before: Site) {
-  claim if succeeds {
-    inner_lists.strands_none(docs.inner_lists, @outline_moves, before.tree)
-  }
-
-  request.carry_lines.check_second_run(@carried, request.outline.pages, docs.tree)
-  inner_lists.check_none_stranded(docs.inner_lists, @outline_moves, before)
-  inner_lists.check_short_names(docs.inner_lists, @carried, before)
-  symlinks.check_none_break(docs.symlinks, @all_moves, docs.tree)
+  prove every file, _ in all_moves { outline_moves.has(file) or not before.tree.is_page(file) }
+  prove inner_lists.strands_none(docs.inner_lists, all_moves, before.tree)
+  prove every file, _ in all_moves { before.tree.is_file(file) }
+  prove moves.land_apart(all_moves, before.tree)
+  symlinks.check_none_break(docs.symlinks, all_moves, before.tree)
+  Choice { carried, page_moves: moves.pages_among(outline_moves, before.tree), all_moves }
 }

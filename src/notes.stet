@@ -3,7 +3,7 @@ import ./addresses { Address, text }
 import ./choice { Choice, Request }
 import ./comparison { Comparison }
 import ./docs { Docs }
-import ./folders { KeptFolders }
+import ./layout { KeptFolders }
 import ./mentions
 import ./moves { Moves }
 import ./outline { BareFolder, about_line }

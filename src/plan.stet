@@ -3,15 +3,15 @@ import ./addresses { Address }
 import ./choice { Choice, Request }
 import ./comparison { Comparison }
 import ./docs { Docs }
-import ./folders { KeptFolders }
 import ./inner_lists
 import ./journal { Change, FileChange }
+import ./layout { Layout }
 import ./moves { Moves }
 import ./notes
 import ./outline
 import ./pages { Page }
 import ./pictures
-import ./redirects { NewList }
+import ./redirects { NewList, Redirects }
 import ./site { Site }
 import ./tree { Tree }
 
@@ -89,39 +89,26 @@ pub fn make(docs: Docs, outline_text: Str) -> Plan {
   request = Request(outline_text, docs.tree, earlier)
   before = Site(docs.tree, earlier)
   all_pages = docs.pages.map((address, text) => pages.read(address, text, before))
-  choice = Choice(request, all_pages, docs.tree)
-  choice.check(request, docs, before)
-  prove inner_lists.strands_none(docs.inner_lists, choice.all_moves, docs.tree)
 
-  moved_tree = moves.tree_after(choice.all_moves, docs.tree)
-  later = redirects.updated(earlier, choice.page_moves, moved_tree.pages())
+  choice = Choice(request, all_pages, docs, before)
+  new_layout = Layout(request, choice, all_pages, docs.tree)
+  later = redirects.updated(earlier, choice.page_moves, new_layout.tree.pages())
   list = redirects.write(docs.redirect_list, later)
-  followed_folders = request.carry_lines.followed_folders(choice.carried, moved_tree)
-  kept_folders = folders.kept(all_pages, followed_folders, docs.tree, moved_tree)
-  after = Site(completed(moved_tree, kept_folders, list), later)
-  moves.check_new_folders(docs.tree, after.tree, choice.carried)
-  redirects.check_name_is_free(after.tree, choice.carried)
+  after = site_after(take new_layout.tree, later, list)
 
-  new_addresses = moves.combined(choice.all_moves, followed_folders)
-  var rewrites = repaired_pages(all_pages, new_addresses, after)
+  var rewrites = repaired_pages(all_pages, new_layout.new_addresses, after)
   if list.text != docs.redirect_list { rewrites[[redirects.file_name]] = copy list.text.bytes }
 
   sites = Comparison { moved: choice.all_moves, before, after }
-  all_notes = notes.gather(docs, all_pages, request, choice, list, kept_folders, sites)
-  emptied_folders = folders.removed(docs.tree, after.tree)
+  all_notes = notes.gather(docs, all_pages, request, choice, list, new_layout.kept_folders, sites)
+  emptied_folders = layout.removed_folders(docs.tree, after.tree)
   Plan { moves: choice.all_moves, rewrites, emptied_folders, notes: all_notes }
 }
 
-// Adds what will be there though no move puts it there.
-fn completed(take moved_tree: Tree, kept: KeptFolders, list: NewList) -> Tree {
-  for folder, _ in kept { moved_tree.add(folder, :folder) }
-
-  // Anything else that has the list's name is left for `check_name_is_free` to refuse.
-  if not list.text.is_empty() and not moved_tree.entries.has([redirects.file_name]) {
-    moved_tree.add([redirects.file_name], :other_file)
-  }
-
-  moved_tree
+// A link can reach the list of redirects too, which may be a new file.
+fn site_after(take files: Tree, take later: Redirects, list: NewList) -> Site {
+  if not list.text.is_empty() { files.add([redirects.file_name], :other_file) }
+  Site(files, later)
 }
 
 fn repaired_pages(all_pages: [Page], new_addresses: Moves, after: Site) -> Rewrites {
