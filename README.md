@@ -238,8 +238,8 @@ mistake in those.
   generated documentation. Its notes on paths that aren't links are tried on a table of them.
 - An inner list stops a page only when one of its redirects leads to it. What it means for other
   carried files is tried on fixed cases.
-- Generated chains of symbolic links inside DOCS read the same after a move, or it's refused. None
-  of them passes through a folder that's removed.
+- Generated chains of symbolic links inside DOCS read the same after a move, or it's refused. The
+  symbolic link under "Limits" is a case that they don't cover.
 - No file is lost or overwritten in fixed trees, with a simulated crash, power cut or disk error at
   each step, or with two runs at once. Disk errors are also tried on generated trees.
 - The rules for links, text, pictures and redirects are tried together on generated documentation,
